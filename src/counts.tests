@@ -1,0 +1,39 @@
+test "depths are sorted with their counts, and a blank count is zero" {
+  core = parse("Taxon,Group,20,0.125\nPinus,Trees,7.5,1\nPoaceae,Herbs,,4\nAlnus,TREES,2,0")
+  expect core.taxa.map(taxon => taxon.name) == ["Pinus", "Poaceae", "Alnus"]
+  expect core.groups() == ["Trees", "Herbs"]
+  expect core.samples
+    == [Sample { depth: 0.125, counts: [1, 4, 0] }, Sample { depth: 20, counts: [7.5, 0, 2] }]
+}
+
+// A spreadsheet may write a number with an exponent.
+expect parse("taxon,group,1,2\nPinus,Trees,1e3,1").samples[0].counts == [1000]
+
+fn complaint(text: Str) -> Text {
+  _ = parse(text) catch e { return "{e.line else 0}: {e.message}" }
+  "accepted"
+}
+
+test "a bad count is refused, and never rounded" {
+  cell = each("-1", "x", "1e-3", "0.125", "1000000000.01", "99999999999999999999")
+  expect complaint("taxon,group,1,2\nPinus,Trees,1,{cell}")
+    == "2: \"{cell}\" isn't a count: expected 0 to a billion, to at most 2 places"
+}
+
+test "a bad depth is refused" {
+  cell = each("", "10-12", "0.0001", "1000000001")
+  expect complaint("taxon,group,1,{cell}\nPinus,Trees,1,1")
+    == "1: \"{cell}\" isn't a depth: expected up to a billion cm, to at most 3 places"
+}
+
+test "other mistakes are reported with their lines" {
+  expect complaint("depth,Pinus\n1,2")
+    == "1: expected the columns taxon and group, and then one for each depth"
+  expect complaint("taxon,group,1,2") == "0: there are no taxa"
+  expect complaint("taxon,group,1\nPinus,Trees,1") == "1: a core needs at least two depths"
+  expect complaint("taxon,group,5,1,5.0\nPinus,Trees,1,1,1") == "1: 5 cm is listed twice"
+  expect complaint("taxon,group,1,2\n,Trees,1,1") == "2: the taxon has no name"
+  expect complaint("taxon,group,1,2\nPinus,,1,1") == "2: Pinus has no group"
+  expect complaint("taxon,group,1,2\nPinus,Trees,1,1\npinus,Herbs,1,1")
+    == "3: pinus is listed twice"
+}

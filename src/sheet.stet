@@ -1,0 +1,34 @@
+// What the counts file and the dates file have in common: rows of cells, saved from a spreadsheet.
+import csv
+import unicode
+
+// Something that the lab has to mend. `line` is none if no single line is at fault.
+pub data Mistake { line: Int? = none, message: Text }
+
+pub data Row { line: Int, cells: List<Text> }
+
+pub data Sheet { header: Row, rows: List<Row> }
+
+pub fn Row.mistake(self, message: Str) -> Mistake { Mistake { line: @line, message } }
+
+// Every row of the result has as many cells as the header. Cells are trimmed, and rows with nothing
+// in them are left out.
+pub fn parse(text: Str) -> Sheet {
+  var reader = csv.reader(text, csv.guess_separator(text)), rows = List<Row>()
+  loop {
+    has_row = reader.next() catch e { fail Mistake { line: e.line, message: "{e.kind.message()}" } }
+    if not has_row { break }
+    cells: List<Text> = reader.row.map(cell => copy unicode.trim(cell))
+    if cells.any(cell => not cell.is_empty()) { rows.push(Row { line: reader.line, cells }) }
+  }
+
+  if rows.is_empty() { fail Mistake { message: "the file is empty" } }
+  header = rows.remove(0)
+  for row in rows {
+    if row.cells.size != header.cells.size {
+      fail row.mistake("expected {header.cells.size} cells, but found {row.cells.size}")
+    }
+  }
+
+  Sheet { header, rows }
+}

@@ -1,0 +1,10 @@
+test "commas, semicolons and tabs all separate cells" {
+  separator = each(",", ";", "\t")
+  sheet = parse("\u{feff}a|b\r\n\r\n | \r\n 1 |\r\n".replace("|", separator))
+  expect sheet.header == Row { line: 1, cells: ["a", "b"] }
+  expect sheet.rows == [Row { line: 4, cells: ["1", ""] }]
+}
+
+expect parse("\n") fails Mistake { line: none, message: "the file is empty" }
+expect parse("a,b\n1,2\n3") fails Mistake { line: 3, message: "expected 2 cells, but found 1" }
+expect parse("a,b\n1,\"2") fails Mistake { line: 2, .. }
