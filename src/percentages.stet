@@ -1,0 +1,123 @@
+// Turns counts into percentages of each sample's base count, which labs call the pollen sum.
+import unicode
+import ./counts { Core, Count, Depth, Grains, Taxon, depth_text }
+import ./sheet { Mistake }
+
+pub type Percent = Decimal(4)
+
+// One depth's percentages, in the order of the taxa.
+pub data Spectrum { depth: Depth, base: Grains, percents: List<Percent> }
+
+pub data Percentages { taxa: List<Taxon>, chosen_groups: List<Text>, spectra: List<Spectrum> }
+
+// Finds the groups that the lab named, and returns them as the counts file spells and orders them.
+pub fn choose_groups(core: Core, names: [Text]) -> List<Text> {
+  groups = core.groups()
+  for name in names {
+    if not groups.any(group => is_same_name(group, name)) {
+      fail Mistake { message: "there's no group \"{name}\", only {groups.join(", ")}" }
+    }
+  }
+
+  groups.filter(group => names.any(name => is_same_name(group, name)))
+}
+
+fn is_same_name(a: Str, b: Str) -> Bool { unicode.name_key(a) == unicode.name_key(b) }
+
+// The base count as the spec words it, in hundredths of a grain.
+spec fn chosen_total(taxa: [Taxon], chosen_groups: [Text], counts: [Count]) -> Int {
+  last = counts.last() else return 0
+  is_chosen = taxa.get(counts.size - 1) is some(taxon) and chosen_groups.has(taxon.group)
+  chosen_total(taxa, chosen_groups, counts[..counts.size - 1])
+    + if is_chosen { last.units } else { 0 }
+}
+
+// Whether `percent` is 100 * count / base, rounded down to its last place.
+spec fn is_share(percent: Percent, count: Count, base: Grains) -> Bool {
+  percent.units * base.units <= count.units * 1_000_000 < (percent.units + 1) * base.units
+}
+
+// However many grains of the other groups are found, the base count stays the same.
+pub proof fn other_groups_are_ignored(
+  taxa: [Taxon],
+  chosen_groups: [Text],
+  a: [Count],
+  b: [Count],
+) {
+  require a.size == b.size <= taxa.size
+  require every i in 0..a.size {
+    if chosen_groups.has(taxa[i].group) { a[i] == b[i] }
+  }
+
+  claim chosen_total(taxa, chosen_groups, a) == chosen_total(taxa, chosen_groups, b)
+
+  if a.size > 0 {
+    other_groups_are_ignored(taxa, chosen_groups, a[..a.size - 1], b[..b.size - 1])
+  }
+}
+
+fn base_count(taxa: [Taxon], chosen_groups: [Text], counts: [Count]) -> Grains {
+  require counts.size == taxa.size
+  claim result.units == chosen_total(taxa, chosen_groups, counts)
+
+  var base: Grains = 0
+  for i, count in counts {
+    invariant base.units == chosen_total(taxa, chosen_groups, counts[..i])
+
+    if chosen_groups.has(taxa[i].group) { base += count }
+  }
+
+  base
+}
+
+// This rounds down, so that rounding the result to fewer places is as good as rounding just once.
+fn percent_of(count: Count, base: Grains) -> Percent {
+  require base >= 1
+  claim is_share(result, count, base)
+
+  Percent.units(count.units * 1_000_000 / base.units)
+}
+
+fn spectrum_of(taxa: [Taxon], chosen_groups: [Text], sample: counts.Sample) -> Spectrum {
+  require sample.counts.size == taxa.size
+  claim fails == (chosen_total(taxa, chosen_groups, sample.counts) < 100)
+  claim if succeeds { is_spectrum_of(result, taxa, chosen_groups, sample) }
+
+  base = base_count(taxa, chosen_groups, sample.counts)
+  if base < 1 {
+    fail Mistake {
+      message: "the chosen groups have less than one grain at {depth_text(sample.depth)} cm",
+    }
+  }
+
+  Spectrum {
+    depth: sample.depth,
+    base,
+    percents: sample.counts.map(count => percent_of(count, base)),
+  }
+}
+
+spec fn is_spectrum_of(
+  spectrum: Spectrum,
+  taxa: [Taxon],
+  chosen_groups: [Text],
+  sample: counts.Sample,
+) -> Bool {
+  spectrum.depth == sample.depth
+    and spectrum.base.units == chosen_total(taxa, chosen_groups, sample.counts)
+    and spectrum.percents.size == sample.counts.size
+    and every i, count in sample.counts { is_share(spectrum.percents[i], count, spectrum.base) }
+}
+
+pub fn Percentages.new(core: Core, chosen_groups: [Text]) -> Percentages {
+  claim if succeeds {
+    result.spectra.size == core.samples.size and every i, sample in core.samples {
+      is_spectrum_of(result.spectra[i], core.taxa, chosen_groups, sample)
+    }
+  }
+
+  spectra = core.samples.map(sample => spectrum_of(core.taxa, chosen_groups, sample))
+  Percentages { taxa: core.taxa, chosen_groups, spectra }
+}
+
+pub fn Percentages.is_in_base(self, taxon: Int) -> Bool { @chosen_groups.has(@taxa[taxon].group) }

@@ -1,0 +1,36 @@
+const pond = """
+  taxon,group,10,20
+  Pinus,Trees,30,1
+  Typha,Aquatics,100,0
+  Poaceae,Herbs,10,2
+  """
+
+test "a taxon outside the base count is a percentage of it too, and may pass 100" {
+  expect Percentages(counts.parse(pond), ["Trees", "Herbs"]).spectra == [
+    Spectrum { depth: 10, base: 40, percents: [75, 250, 25] },
+    Spectrum { depth: 20, base: 3, percents: [33.3333, 0, 66.6666] },
+  ]
+}
+
+test "groups are chosen in any case and order, and count once" {
+  expect choose_groups(counts.parse(pond), ["herbs", "TREES", "Trees"]) == ["Trees", "Herbs"]
+  expect choose_groups(counts.parse(pond), ["Trees", "Herb"]) fails Mistake {
+    message: "there's no group \"Herb\", only Trees, Aquatics, Herbs",
+    ..,
+  }
+}
+
+test "a sample with nothing to divide by is refused" {
+  expect Percentages(counts.parse(pond), ["Aquatics"]) fails Mistake {
+    message: "the chosen groups have less than one grain at 20 cm",
+    ..,
+  }
+}
+
+test "the chosen taxa add up to 100%" (pine: Count, grass: Count, cattail: Count) {
+  core = counts.parse("taxon,group,1,2\na,In,{pine},1\nb,Out,{cattail},1\nc,In,{grass},1\nd,In,1,1")
+  percents = Percentages(core, ["In"]).spectra[0].percents
+  expect 99.9998 <= percents[0] + percents[2] + percents[3] <= 100
+}
+
+expect percent_of(1_000_000_000, 1) == 100_000_000_000
