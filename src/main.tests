@@ -1,0 +1,54 @@
+// These tests run the real main on a simulated machine.
+import server/scenarios { CommandResult, read_file, run_command, write_file }
+
+const pond = """
+  taxon,group,10,20,30,40
+  Pinus,Trees,90,80,20,1
+  Typha,Aquatics,0,2,0,6
+  Poaceae,Herbs,10,20,80,2
+  """
+
+const pond_command = "pond.csv -s Trees -s Herbs"
+
+fn with_pond(scene: fn()) {
+  scenarios.run(main, autostart: false, files: [("pond.csv", pond)], scene)
+}
+
+fn refusal(exit_code: u8, message: Str) -> CommandResult {
+  CommandResult { exit_code, stderr: "pollen: {message}\n" }
+}
+
+test "percentages are printed or saved" with scenarios {
+  expected = """
+    depth,base count,Pinus,Typha,Poaceae
+    10,100,90,0,10
+    20,100,80,2,20
+    30,100,20,0,80
+    40,3,33.33,200,66.67
+
+    """
+  with_pond(() => {
+    expect run_command("{pond_command}") == CommandResult { stdout: expected }
+    expect run_command("{pond_command} -o out.csv") == CommandResult {}
+    expect read_file("out.csv") == expected
+  })
+}
+
+test "a mistake in the counts is reported, and nothing is saved" with scenarios {
+  with_pond(() => {
+    write_file("bad.csv", "taxon,group,1,2\nPinus,,1,1")
+    expect run_command("bad.csv -s Trees -o out") == refusal(1, "bad.csv:2: Pinus has no group")
+    expect run_command("pond.csv -s Tres -o out")
+      == refusal(1, "pond.csv: there's no group \"Tres\", only Trees, Aquatics, Herbs")
+    expect read_file("out") is none
+  })
+}
+
+test "a wrong command is refused" with scenarios {
+  with_pond(() => {
+    expect run_command("pond.csv").exit_code == 2
+    expect run_command("lake.csv -s Trees") == refusal(2, "lake.csv: no such file or folder")
+    expect run_command("{pond_command} -o pond.csv") == refusal(2, "--out names an input file")
+    expect read_file("pond.csv") == pond
+  })
+}
