@@ -120,4 +120,7 @@ pub fn Percentages.new(core: Core, chosen_groups: [Text]) -> Percentages {
   Percentages { taxa: core.taxa, chosen_groups, spectra }
 }
 
-pub fn Percentages.is_in_base(self, taxon: Int) -> Bool { @chosen_groups.has(@taxa[taxon].group) }
+// Returns positions in `taxa`.
+pub fn Percentages.taxa_in_base(self) -> List<Int> {
+  List.filled_by(@taxa.size, i => i).filter(i => @chosen_groups.has(@taxa[i].group))
+}
