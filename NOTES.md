@@ -5,8 +5,8 @@
   them, makes its output with no ages in it, and exits with 3. It never guesses which date is wrong.
 - **What does "most similar" mean?** For now it's CONISS (Grimm 1987), the usual method for pollen,
   on the square roots of the proportions of all the plants in the base count.
-- **How many zones?** For now, as many as beat the broken-stick model (Bennett 1996), unless the lab
-  gives a number.
+- **How many zones?** For now, the number that's furthest ahead of the broken-stick model
+  (Bennett 1996), unless the lab gives one.
 
 ## Rules that must always hold
 1. Only the plant groups that we chose enter a sample's base count, and every percentage is a count

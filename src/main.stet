@@ -2,22 +2,32 @@
 import cli
 import io
 import system
+import ./clustering { Tree }
 import ./counts
 import ./percentages { Percentages, choose_groups }
 import ./sheet { Mistake }
 import ./tables
+import ./zones
 
 type GroupNames = List<Text> where it.size > 0, "choose at least one group"
+type ZoneCount = Int where it >= 1
+type Product = percentages | zones
 
 // Draws a pollen percentage diagram, with zones of similar vegetation.
 data Options {
-  counts: cli.File,  // CSV with the columns taxon, group, and one for each depth in cm
-  sum: GroupNames,   // a group that enters the base count
-  out: cli.File?,    // save to this file instead of printing
+  counts: cli.File,              // CSV with the columns taxon, group, and one for each depth in cm
+  sum: GroupNames,               // a group that enters the base count
+  zones: ZoneCount?,             // how many zones, instead of using the broken-stick test
+  make: Product = :percentages,  // what to make
+  out: cli.File?,                // save to this file instead of printing
 }
 
 Options is cli.Cli {
-  counts as "COUNTS", sum as "-s --sum GROUP", out as "-o --out"
+  counts as "COUNTS",
+  sum as "-s --sum GROUP",
+  zones as "-z --zones",
+  make as "--make",
+  out as "-o --out"
 }
 
 data BadInput { message: Text }
@@ -55,7 +65,17 @@ fn run(options: Options) -> u8 {
   if would_overwrite_input(options) { return report(:bad_command, "--out names an input file") }
 
   percentages = read_percentages(options.counts, options.sum)
-  output = tables.percentage_table(percentages)
+  tree = Tree(percentages)
+  zone_count = options.zones else zones.broken_stick_count(tree)
+  if zone_count > tree.sample_count() {
+    return report(:bad_command, "can't make {zone_count} zones from {tree.sample_count()} samples")
+  }
+
+  output = match options.make {
+    :percentages => tables.percentage_table(percentages)
+    :zones => tables.zone_table(percentages, zones.cut(tree, zone_count))
+  }
+
   io.save_or_print(options.out?.path(), add => add(output))
   0
 }

@@ -28,9 +28,21 @@ test "percentages are printed or saved" with scenarios {
 
     """
   with_pond(() => {
-    expect run_command("{pond_command}") == CommandResult { stdout: expected }
-    expect run_command("{pond_command} -o out.csv") == CommandResult {}
+    expect run_command("{pond_command} --make percentages") == CommandResult { stdout: expected }
+    expect run_command("{pond_command} --make percentages -o out.csv") == CommandResult {}
     expect read_file("out.csv") == expected
+  })
+}
+
+test "zones are listed from the top, and numbered from the bottom" with scenarios {
+  header = "zone,top depth,bottom depth,samples,leading taxa"
+  with_pond(() => {
+    expect run_command("{pond_command} --make zones")
+      == CommandResult { stdout: "{header}\n2,10,20,2,Pinus–Poaceae\n1,30,40,2,Poaceae–Pinus\n" }
+    expect run_command("{pond_command} --make zones -z 1")
+      == CommandResult { stdout: "{header}\n1,10,40,4,Pinus–Poaceae\n" }
+    expect run_command("{pond_command} -z 5") == refusal(2, "can't make 5 zones from 4 samples")
+    expect run_command("{pond_command} -z 0").exit_code == 2
   })
 }
 

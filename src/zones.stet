@@ -1,0 +1,88 @@
+// Cuts the merging tree into zones.
+import ./clustering { Tree }
+import ./percentages { Percentages }
+
+// The samples `start..end`, counting from the top of the core.
+pub data Zone { start: Int, end: Int }
+
+// Zones are numbered from the bottom up, in the order that their sediment was laid down.
+pub fn zone_number(zones: [Zone], index: Int) -> Int { zones.size - index }
+
+// Names a zone for the two taxa in the base count that are most abundant in it.
+pub fn Zone.name(self, percentages: Percentages) -> Text {
+  spectra = percentages.spectra[@start..@end]
+  var totals = percentages.taxa_in_base()
+    .map(taxon => (taxon, spectra.sum(spectrum => spectrum.percents[taxon])))
+  totals.retain(((_, total)) => total > 0)
+  totals.sort_by(((_, total)) => -total)
+  totals.first_items(2).map(((taxon, _)) => percentages.taxa[taxon].name).join("–")
+}
+
+// Whether the zones follow one another from the first sample to the last, and none is empty.
+spec fn divides_core(zones: [Zone], sample_count: Int) -> Bool {
+  zones.size > 0
+    and zones[0].start == 0
+    and zones[zones.size - 1].end == sample_count
+    and (every zone in zones { zone.start < zone.end })
+    and every i in 1..zones.size { zones[i - 1].end == zones[i].start }
+}
+
+// No sample is left out of the zones, or put in two of them.
+pub proof fn each_sample_has_one_zone(zones: [Zone], sample_count: Int, sample: Int) {
+  require divides_core(zones, sample_count)
+
+  claim zones.count(zone => zone.start <= sample < zone.end)
+    == if 0 <= sample < sample_count { 1 } else { 0 }
+
+  last = zones.size - 1
+  if last > 0 {
+    each_sample_has_one_zone(zones[..last], zones[last].start, sample)
+  }
+}
+
+// Returns the clusters as they were when `zone_count` of them were left, from the top down.
+pub fn cut(tree: Tree, zone_count: Int) -> List<Zone> {
+  require 1 <= zone_count <= tree.sample_count()
+  claim result.size == zone_count
+  claim divides_core(result, tree.sample_count())
+
+  sample_count = tree.sample_count()
+  var zones = List.filled_by(sample_count, i => Zone { start: i, end: i + 1 })
+  for step in 0..sample_count - zone_count {
+    invariant zones.size == sample_count - step
+    invariant divides_core(zones, sample_count)
+
+    upper = tree.merges[step].upper
+    lower = zones.remove(upper + 1)
+    zones[upper].end = lower.end
+  }
+
+  zones
+}
+
+// Undoes merges, last first, and sets what each cost against the matching piece of a stick that's
+// broken at random (Bennett 1996). Returns the number of zones that's furthest ahead of the stick.
+// Stopping at the first merge that falls short would often find one zone where vegetation changes
+// and then comes back, since it takes two cuts to show that.
+pub fn broken_stick_count(tree: Tree) -> Int {
+  piece_count = tree.merges.size
+  mean_piece = tree.total_cost() / F64(piece_count)
+
+  // The kth longest of n pieces is expected to be 1/k + … + 1/n times the mean.
+  var factor = 0.0
+  for k in 1..=piece_count { factor += 1.0 / F64(k) }
+
+  var lead = 0.0, best_lead = 0.0, best_count = 1
+  for k in 1..=piece_count {
+    if factor <= 1.0 { break }  // Even noise beats the short pieces.
+    lead += tree.merges[piece_count - k].cost - factor * mean_piece
+    if lead > best_lead {
+      best_lead = lead
+      best_count = k + 1
+    }
+
+    factor -= 1.0 / F64(k)
+  }
+
+  best_count
+}

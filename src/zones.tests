@@ -1,0 +1,33 @@
+import ./counts
+
+// A core in which each sample has this much pine, and grass makes up the rest of 255 grains.
+fn pine_core(pine: [u8]) -> Percentages {
+  depths = List.filled_by(pine.size, i => "{i}").join(",")
+  pines = pine.map(count => "{count}").join(",")
+  grasses = pine.map(count => "{255 - count}").join(",")
+  Percentages(counts.parse("taxon,group,{depths}\nPine,In,{pines}\nGrass,In,{grasses}"), ["In"])
+}
+
+test "vegetation that comes back gets a new zone" {
+  tree = Tree(pine_core([200, 205, 198, 202, 20, 25, 22, 18, 201, 199, 204, 200]))
+  expect broken_stick_count(tree) == 3
+  expect cut(tree, 3).map(zone => (zone.start, zone.end)) == [(0, 4), (4, 8), (8, 12)]
+}
+
+test "a core that doesn't change is one zone" {
+  expect broken_stick_count(Tree(pine_core([77; 30]))) == 1
+  expect broken_stick_count(Tree(pine_core([90, 110, 95, 95, 108, 92, 105, 91, 109, 94]))) == 1
+}
+
+test "asking for one more zone splits one, and moves no boundary" {
+  tree = Tree(pine_core([3, 250, 250, 9, 100, 100, 100, 40]))
+  zone_count = each(1..8)
+  finer = cut(tree, zone_count + 1).map(zone => zone.start)
+  expect cut(tree, zone_count).all(zone => finer.has(zone.start))
+}
+
+test "a zone is named for what grew in it" {
+  percentages = pine_core([255, 100, 0])
+  expect Zone { start: 0, end: 1 }.name(percentages) == "Pine"
+  expect Zone { start: 1, end: 3 }.name(percentages) == "Grass–Pine"
+}
