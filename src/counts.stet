@@ -50,7 +50,7 @@ fn parse_taxa(rows: [Row]) -> List<Taxon> {
 
 pub fn parse(text: Str) -> Core {
   sheet.Sheet { header, rows } = sheet.parse(text)
-  if header.cells.first_items(label_columns).map(cell => cell.lower_ascii()) != ["taxon", "group"] {
+  if not header.starts_with(["taxon", "group"]) {
     fail header.mistake("expected the columns taxon and group, and then one for each depth")
   }
 

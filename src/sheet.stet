@@ -11,6 +11,11 @@ pub data Sheet { header: Row, rows: List<Row> }
 
 pub fn Row.mistake(self, message: Str) -> Mistake { Mistake { line: @line, message } }
 
+// Whether a header's first columns have these names, in any case.
+pub fn Row.starts_with(self, names: [Text]) -> Bool {
+  @cells.first_items(names.size).map(cell => cell.lower_ascii()) == names
+}
+
 // Every row of the result has as many cells as the header. Cells are trimmed, and rows with nothing
 // in them are left out.
 pub fn parse(text: Str) -> Sheet {

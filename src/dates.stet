@@ -1,0 +1,131 @@
+// The dated layers, and the ages that follow from them.
+import ./counts { Depth, depth_text, parse_depth }
+import ./sheet { Mistake, Row }
+
+// Years before some fixed time, usually 1950, so the top of a core may have a negative age.
+pub type Age = Int where -1_000_000_000 <= it <= 1_000_000_000
+
+pub data Date { label: Text, depth: Depth, age: Age }
+
+// `rejected` has the dates that the lab set aside. They're drawn, but give no ages.
+pub data Dating { used: List<Date>, rejected: List<Date>, outcome: Outcome }
+
+pub type Outcome = in_order(AgeModel) | reversed(List<Reversal>)
+
+// `lower` is deeper than `upper`, and yet younger.
+pub data Reversal { upper: Date, lower: Date }
+
+// Every age that the program draws or prints comes from one of these.
+pub type AgeModel { pub readonly dates: List<Date> }
+  claim @dates.size >= 2
+  claim goes_down(@dates) and not runs_backward(@dates)
+
+spec fn goes_down(dates: [Date]) -> Bool {
+  every j in 0..dates.size {
+    every i in 0..j { dates[i].depth < dates[j].depth }
+  }
+}
+
+spec fn runs_backward(dates: [Date]) -> Bool {
+  any j in 0..dates.size {
+    any i in 0..j { dates[j].age < dates[i].age }
+  }
+}
+
+// Pairs each date that's younger than one above it with the oldest of those.
+fn find_reversals(dates: [Date]) -> List<Reversal> {
+  claim result.is_empty() == not runs_backward(dates)
+
+  var reversals = List<Reversal>(), oldest = 0
+  for at, date in dates {
+    invariant oldest == 0 or 0 <= oldest < at
+    invariant every i in 0..at { dates[i].age <= dates[oldest].age }
+    invariant reversals.is_empty() == not runs_backward(dates[..at])
+
+    if date.age < dates[oldest].age {
+      reversals.push(Reversal { upper: dates[oldest], lower: date })
+    } else {
+      oldest = at
+    }
+  }
+
+  reversals
+}
+
+fn assess(dates: [Date]) -> Outcome {
+  proved require dates.size >= 2 and goes_down(dates)
+
+  reversals = find_reversals(dates)
+  if reversals.is_empty() { :in_order(AgeModel { dates }) } else { :reversed(reversals) }
+}
+
+fn parse_age(row: Row, cell: Str) -> Age {
+  if cell.to_int() is some(number) and Age.of(number) is some(age) { return age }
+  fail row.mistake("\"{cell}\" isn't an age: expected whole years, up to a billion")
+}
+
+// Columns after the first three are ignored.
+pub fn parse(text: Str) -> List<Date> {
+  sheet.Sheet { header, rows } = sheet.parse(text)
+  if not header.starts_with(["label", "depth", "age"]) {
+    fail header.mistake("expected the columns label, depth and age")
+  }
+
+  var dates = List<Date>(), labels = Set<Text>()
+  for row in rows {
+    label = row.cells[0]
+    if label.is_empty() { fail row.mistake("the date has no label") }
+    if not labels.add(label) { fail row.mistake("{label} is listed twice") }
+    dates.push(Date {
+      label,
+      depth: parse_depth(row, row.cells[1]),
+      age: parse_age(row, row.cells[2]),
+    })
+  }
+
+  dates
+}
+
+pub fn Dating.new(dates: [Date], rejected_labels: [Text]) -> Dating {
+  claim if succeeds {
+    goes_down(result.used) and match result.outcome {
+      :in_order(model) => model.dates == result.used
+      :reversed(reversals) => runs_backward(result.used) and not reversals.is_empty()
+    }
+  }
+
+  for label in rejected_labels {
+    if not dates.any(date => date.label == label) {
+      fail Mistake { message: "there's no date \"{label}\" to reject" }
+    }
+  }
+
+  used = dates.filter(date => not rejected_labels.has(date.label)).sorted_by(date => date.depth)
+  if used.size < 2 {
+    fail Mistake { message: "an age axis needs at least two dates" }
+  }
+
+  for at in 1..used.size {
+    invariant goes_down(used[..at])
+
+    (upper, lower) = (used[at - 1], used[at])
+    if upper.depth >= lower.depth {
+      depth = depth_text(upper.depth)
+      fail Mistake {
+        message: "{upper.label} and {lower.label} are both at {depth} cm, so combine them or reject one",
+      }
+    }
+  }
+
+  Dating {
+    used,
+    rejected: dates.filter(date => rejected_labels.has(date.label)),
+    outcome: assess(used),
+  }
+}
+
+fn Date.describe(self) -> Text { "{@label} (age {@age} at {depth_text(@depth)} cm)" }
+
+pub fn Reversal.describe(self) -> Text {
+  "{@lower.describe()} is younger than {@upper.describe()} above it"
+}
