@@ -129,3 +129,44 @@ fn Date.describe(self) -> Text { "{@label} (age {@age} at {depth_text(@depth)} c
 pub fn Reversal.describe(self) -> Text {
   "{@lower.describe()} is younger than {@upper.describe()} above it"
 }
+
+// Interpolates between the dates above and below, to the nearest year. There's no extrapolation.
+pub fn AgeModel.age_at(self, depth: Depth) -> Int? {
+  claim (result is none) == (depth < @dates[0].depth or depth > @dates[@dates.size - 1].depth)
+
+  // Nothing is made younger than a date above it, or older than one below it.
+  claim if result is some(age) {
+    every date in @dates {
+      (if date.depth <= depth { date.age <= age }) and (if date.depth >= depth { date.age >= age })
+    }
+  }
+
+  if depth < @dates[0].depth { return none }
+  at = try @dates.find_where(date => date.depth >= depth)
+  lower = @dates[at]
+  if lower.depth == depth { return lower.age }
+
+  upper = @dates[at - 1]
+  years = (lower.age - upper.age).mul_div(
+    (depth - upper.depth).units,
+    (lower.depth - upper.depth).units,
+    :half_up,
+  ) else panic("a part of the years between two dates fits in an Int")
+  upper.age + years
+}
+
+// Returns the shallowest depth of this age, or none if the dates don't reach it.
+pub fn AgeModel.depth_at(self, age: Int) -> F64? {
+  if age < @dates[0].age { return none }
+  at = try @dates.find_where(date => date.age >= age)
+  lower = @dates[at]
+  if lower.age == age { return F64(lower.depth) }
+
+  upper = @dates[at - 1]
+  fraction = F64(age - upper.age) / F64(lower.age - upper.age)
+  F64(upper.depth) + fraction * F64(lower.depth - upper.depth)
+}
+
+pub fn Dating.age_model(self) -> AgeModel? {
+  if @outcome is :in_order(model) { model } else { none }
+}

@@ -45,3 +45,19 @@ test "mistakes in the dates are refused" {
     ..,
   }
 }
+
+test "ages are interpolated between dates, and not beyond them" {
+  model = dating("a,10,-50 b,20,150 c,25,150 d,55,1150").age_model() else panic("they're in order")
+  depths: List<Depth> = [9.999, 10, 15, 22, 27, 55, 55.001]
+  expect depths.map(depth => model.age_at(depth)) == [none, -50, 50, 150, 217, 1150, none]
+  expect [-51, -50, 0, 150, 650, 1150, 1151].map(age => model.depth_at(age))
+    == [none, 10.0, 12.5, 20.0, 40.0, 55.0, none]
+}
+
+test "deeper is never younger" (a: Depth, b: Depth) {
+  model = dating("a,-1e9,-1000000000 b,0,7 c,0.5,7 d,1e9,1000000000").age_model()
+    else panic("they're in order")
+  expect model.age_at(min(a, b)) is some(upper)
+    and model.age_at(max(a, b)) is some(lower)
+    and upper <= lower
+}

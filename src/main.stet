@@ -4,6 +4,7 @@ import io
 import system
 import ./clustering { Tree }
 import ./counts
+import ./dates { Dating }
 import ./percentages { Percentages, choose_groups }
 import ./sheet { Mistake }
 import ./tables
@@ -17,14 +18,18 @@ type Product = percentages | zones
 data Options {
   counts: cli.File,              // CSV with the columns taxon, group, and one for each depth in cm
   sum: GroupNames,               // a group that enters the base count
+  dates: cli.File?,              // CSV with the columns label, depth and age
+  reject: List<Text>,            // a date to leave out of the ages
   zones: ZoneCount?,             // how many zones, instead of using the broken-stick test
   make: Product = :percentages,  // what to make
   out: cli.File?,                // save to this file instead of printing
-}
+} where reject.is_empty() or dates is not none, "--reject needs --dates"
 
 Options is cli.Cli {
   counts as "COUNTS",
   sum as "-s --sum GROUP",
+  dates as "-d --dates",
+  reject as "--reject LABEL",
   zones as "-z --zones",
   make as "--make",
   out as "-o --out"
@@ -32,9 +37,10 @@ Options is cli.Cli {
 
 data BadInput { message: Text }
 
-table Failure | exit_code: u8 {
-  bad_input   | 1
-  bad_command | 2
+table Failure    | exit_code: u8 {
+  bad_input      | 1
+  bad_command    | 2
+  reversed_dates | 3
 }
 
 fn bad_input(file: cli.File, mistake: Mistake) -> BadInput {
@@ -52,6 +58,21 @@ fn read_percentages(file: cli.File, group_names: [Text]) -> Percentages {
   }
 }
 
+fn read_dating(file: cli.File, rejected_labels: [Text]) -> Dating {
+  text = io.read_text(file.path())
+  Dating(dates.parse(text), rejected_labels) catch mistake { fail bad_input(file, mistake) }
+}
+
+// Returns the exit code for a run that goes on to make its output.
+fn flag_reversals(dating: Dating?) -> u8 {
+  some(:reversed(reversals)) = dating?.outcome else return 0
+  for reversal in reversals { _ = report(:reversed_dates, reversal.describe()) }
+  report(
+    :reversed_dates,
+    "the dates run backward, so no ages are given. Leave one out with --reject LABEL",
+  )
+}
+
 fn report(failure: Failure, message: Str) -> u8 {
   io.report(failure.exit_code, "pollen: {system.unquoted_line(message)}")
 }
@@ -59,25 +80,29 @@ fn report(failure: Failure, message: Str) -> u8 {
 fn would_overwrite_input(options: Options) -> Bool {
   out = options.out else return false
   io.is_same_file(out.path(), options.counts.path())
+    or (options.dates is some(file) and io.is_same_file(out.path(), file.path()))
 }
 
 fn run(options: Options) -> u8 {
   if would_overwrite_input(options) { return report(:bad_command, "--out names an input file") }
 
   percentages = read_percentages(options.counts, options.sum)
+  dating = options.dates.map(file => read_dating(file, options.reject))
   tree = Tree(percentages)
   zone_count = options.zones else zones.broken_stick_count(tree)
   if zone_count > tree.sample_count() {
     return report(:bad_command, "can't make {zone_count} zones from {tree.sample_count()} samples")
   }
 
+  exit_code = flag_reversals(dating)
+  ages = dating?.age_model()
   output = match options.make {
-    :percentages => tables.percentage_table(percentages)
-    :zones => tables.zone_table(percentages, zones.cut(tree, zone_count))
+    :percentages => tables.percentage_table(percentages, ages)
+    :zones => tables.zone_table(percentages, zones.cut(tree, zone_count), ages)
   }
 
   io.save_or_print(options.out?.path(), add => add(output))
-  0
+  exit_code
 }
 
 fn main() -> u8 {
