@@ -5,6 +5,8 @@ import system
 import ./clustering { Tree }
 import ./counts
 import ./dates { Dating }
+import ./diagram { Height, Look }
+import ./panels { Magnification, PixelsPerPercent, RareLimit, Scale }
 import ./percentages { Percentages, choose_groups }
 import ./sheet { Mistake }
 import ./tables
@@ -12,17 +14,22 @@ import ./zones
 
 type GroupNames = List<Text> where it.size > 0, "choose at least one group"
 type ZoneCount = Int where it >= 1
-type Product = percentages | zones
+type Product = diagram | percentages | zones
 
 // Draws a pollen percentage diagram, with zones of similar vegetation.
 data Options {
-  counts: cli.File,              // CSV with the columns taxon, group, and one for each depth in cm
-  sum: GroupNames,               // a group that enters the base count
-  dates: cli.File?,              // CSV with the columns label, depth and age
-  reject: List<Text>,            // a date to leave out of the ages
-  zones: ZoneCount?,             // how many zones, instead of using the broken-stick test
-  make: Product = :percentages,  // what to make
-  out: cli.File?,                // save to this file instead of printing
+  counts: cli.File,  // CSV with the columns taxon, group, and one for each depth in cm
+  sum: GroupNames,  // a group that enters the base count
+  dates: cli.File?,  // CSV with the columns label, depth and age
+  reject: List<Text>,  // a date to leave out of the ages
+  zones: ZoneCount?,  // how many zones, instead of using the broken-stick test
+  make: Product = :diagram,  // an SVG diagram, or a CSV table
+  out: cli.File?,  // save to this file instead of printing
+  title: Text = "Pollen diagram",  // the heading of the diagram
+  height: Height = 600,  // the height of the core, in pixels
+  scale: PixelsPerPercent = 2,  // pixels for each percent
+  rare: RareLimit = 5,  // magnify the taxa that stay below this percentage
+  magnify: Magnification = 5,  // how many times to magnify them
 } where reject.is_empty() or dates is not none, "--reject needs --dates"
 
 Options is cli.Cli {
@@ -33,6 +40,11 @@ Options is cli.Cli {
   zones as "-z --zones",
   make as "--make",
   out as "-o --out"
+}
+
+fn Options.look(self) -> Look {
+  scale = Scale { pixels_per_percent: @scale, rare_below: @rare, magnification: @magnify }
+  Look { title: @title, height: @height, scale }
 }
 
 data BadInput { message: Text }
@@ -97,6 +109,7 @@ fn run(options: Options) -> u8 {
   exit_code = flag_reversals(dating)
   ages = dating?.age_model()
   output = match options.make {
+    :diagram => diagram.draw(percentages, options.look())
     :percentages => tables.percentage_table(percentages, ages)
     :zones => tables.zone_table(percentages, zones.cut(tree, zone_count), ages)
   }

@@ -1,0 +1,18 @@
+// Puts the whole diagram together, from left to right.
+import ./axes
+import ./figure { Figure }
+import ./panels { Scale }
+import ./percentages { Percentages }
+import ./silhouettes
+
+pub type Height = Int where 100 <= it <= 1_000_000
+
+pub data Look { title: Text, height: Height, scale: Scale }
+
+pub fn draw(percentages: Percentages, look: Look) -> Text {
+  depths = percentages.spectra.map(spectrum => spectrum.depth)
+  var figure = Figure(depths[0], depths[depths.size - 1], look.height)
+  axes.draw_depths(edit figure)
+  silhouettes.draw(edit figure, percentages, look.scale)
+  figure.into_svg(look.title)
+}

@@ -1,0 +1,68 @@
+// These tests measure the finished SVG.
+import ./counts
+import ./svg { Point }
+
+const pond = """
+  taxon,group,0,10,30,50
+  Pinus,Trees,90,78,20,9
+  Typha,Aquatics,0,150,0,6
+  Tilia,Trees,0,2,0,1
+  Poaceae <40 µm,Herbs,10,20,80,90
+  """
+
+// Each centimeter is 10 pixels, and each percent is 2.
+const look = Look {
+  title: "Pond & bog",
+  height: 500,
+  scale: Scale { pixels_per_percent: 2, rare_below: 5, magnification: 10 },
+}
+
+fn draw_pond() -> Text {
+  draw(Percentages(counts.parse(pond), ["Trees", "Herbs"]), look)
+}
+
+fn elements(image: Str, class: Str) -> List<Str> {
+  image.lines().filter(line => line.contains("class='{class}'"))
+}
+
+fn attribute(element: Str, name: Str) -> Text {
+  rest = element.cut_text(" {name}='").1 else panic("the element has that attribute")
+  rest.cut('\'').0
+}
+
+fn shapes(image: Str, class: Str) -> List<List<Point>> {
+  elements(image, class).map(element => attribute(element, "points").words().map(pair => {
+    [x, y] =
+      pair.split(',').filter_map(number => number.to_float()) else panic("a point has two numbers")
+    Point { x, y }
+  }))
+}
+
+fn widths(shape: [Point]) -> List<F64> {
+  shape[1..shape.size - 1].map(point => ((point.x - shape[0].x) * 100.0).round() / 100.0)
+}
+
+test "every silhouette has the same width per percent, at its samples' depths" {
+  drawn = shapes(draw_pond(), "silhouette")
+  expect drawn.map(shape => "{widths(shape)}")
+    == ["[180, 156, 40, 18]", "[0, 4, 0, 2]", "[20, 40, 160, 180]", "[0, 300, 0, 12]"]
+  for shape in drawn {
+    expect "{shape.map(point => point.y)}" == "[0, 0, 100, 300, 500, 500]"
+  }
+}
+
+test "the rare taxon has a magnified outline, and nothing reaches the next panel" {
+  image = draw_pond()
+  drawn = shapes(image, "silhouette")
+  [outline] = shapes(image, "outline") else panic("only Tilia is rare")
+  expect outline[0] == drawn[1][0]
+  expect widths(outline) == [0.0, 40.0, 0.0, 20.0]
+  expect outline.all(point => point.x < drawn[2][0].x)
+  for i in 1..drawn.size { expect drawn[i - 1].all(point => point.x < drawn[i][0].x) }
+}
+
+test "names are slanted and escaped" {
+  image = draw_pond()
+  expect image.contains("rotate(-50)'>Poaceae &lt;40 µm</text>")
+  expect image.contains("<title>Pond &amp; bog</title>")
+}

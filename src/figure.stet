@@ -1,0 +1,104 @@
+// A drawing that grows to the right, one column at a time. All its columns share one depth scale,
+// on which the top of the core is at y = 0.
+import markup
+import ./counts { Depth }
+import ./svg { Point }
+
+const margin = 24.0
+const heading_degrees = 50.0
+const caption_line_height = 16.0
+
+// These match style.html.
+pub const font_size = 11.0
+pub const small_font_size = 9.0
+const heading_font_size = 12.0
+const title_font_size = 20.0
+
+pub const tick_length = 5.0
+
+// How far a label's baseline is below the point that it's centered on.
+pub const text_drop = 3.5
+
+pub type Figure {
+  pub readonly top_depth: F64,
+  pub readonly bottom_depth: F64,
+  pub readonly height: F64,
+  pub readonly right: F64 = 0.0,                     // Where the next column starts.
+  heading_corner: Point = Point { x: 0.0, y: 0.0 },  // How far right and up the headings reach.
+  shapes: List<Html> = [],
+  captions: List<Caption> = [],
+}
+
+data Caption { class: Text, words: Text }
+
+pub fn Figure.new(top: Depth, bottom: Depth, height: Int) -> Figure {
+  require top < bottom
+
+  Figure { top_depth: F64(top), bottom_depth: F64(bottom), height: F64(height) }
+}
+
+pub fn Figure.y(self, depth: F64) -> F64 {
+  (depth - @top_depth) / (@bottom_depth - @top_depth) * @height
+}
+
+// Makes room for a column, and returns its left edge.
+pub fn Figure.add_column(edit self, width: F64) -> F64 { replace(edit @right, @right + width) }
+
+pub fn Figure.add(edit self, take shape: Html) { @shapes.push(shape) }
+
+// Writes a slanted name above a column.
+pub fn Figure.add_heading(edit self, x: F64, words: Str) {
+  @add(svg.turned_text("heading", x, -8.0, heading_degrees, words))
+  length = svg.text_width(words, heading_font_size) + heading_font_size
+  angle = heading_degrees.to_radians()
+  @heading_corner.x = max(@heading_corner.x, x + length * angle.cos())
+  @heading_corner.y = min(@heading_corner.y, -8.0 - length * angle.sin())
+}
+
+// Adds a line to the notes at the bottom.
+pub fn Figure.add_caption(edit self, words: Str, class: Str = "caption") {
+  @captions.push(Caption { class, words })
+}
+
+pub fn Figure.into_svg(take self, title: Str) -> Text {
+  title_y = @heading_corner.y - 10.0
+  @add(svg.text("title", 0.0, title_y, title))
+
+  var right = max(max(@right, @heading_corner.x), svg.text_width(title, title_font_size))
+  var bottom = @height + 64.0
+  for caption in @captions {
+    bottom += caption_line_height
+    @shapes.push(svg.text(caption.class, 0.0, bottom, caption.words))
+    right = max(right, svg.text_width(caption.words, font_size))
+  }
+
+  top_left = Point { x: -margin, y: title_y - title_font_size - margin }
+  svg.document(title, top_left, Point { x: right + margin, y: bottom + margin }, @shapes)
+}
+
+// Returns the smallest of … 0.5, 1, 2, 5, 10, 20 … that's at least `least`.
+pub fn round_step(least: F64) -> F64 {
+  require least > 0.0
+
+  power = F64(10).pow(least.log10().floor())
+  for factor in [1.0, 2.0, 5.0] {
+    if factor * power >= least { return factor * power }
+  }
+
+  10.0 * power
+}
+
+pub data Tick { value: F64, label: Text }
+
+// Returns round values from `low` to `high`, at least `least_step` apart.
+pub fn ticks(low: F64, high: F64, least_step: F64) -> List<Tick> {
+  step = round_step(least_step)
+  slack = 1e-6  // Without it, rounding could lose a tick at either end.
+  first = (low / step - slack).ceil().to_int() else panic("an axis has a finite range")
+  last = (high / step + slack).floor().to_int() else panic("an axis has a finite range")
+  places = max(0.0, (-step.log10()).ceil()).to_int() else panic("a step is finite")
+  List.filled_by(last - first + 1, i => {
+    value = F64(first + i) * step
+    Tick { value, label: value.to_fixed(places).without_trailing_zeros() }
+  })
+}

@@ -1,0 +1,39 @@
+import ./counts
+
+const scale = Scale { pixels_per_percent: 2, rare_below: 5, magnification: 10 }
+
+fn bog() -> Percentages {
+  core = counts.parse("""
+    taxon,group,1,2
+    Sphagnum,Mosses,300,0
+    Pinus,Trees,91,99
+    Poaceae,Herbs,5,0
+    Tilia,Trees,4,1
+    Fagus,Trees,0,0
+    """)
+  Percentages(core, ["Trees", "Herbs"])
+}
+
+test "a panel grows to fit its taxon, even past 100%" {
+  expect Panel(bog(), 0, scale) == Panel { taxon: 0, silhouette: [600, 0], outline: [], width: 600 }
+  expect Panel(bog(), 1, scale)
+    == Panel { taxon: 1, silhouette: [182, 198], outline: [], width: 200 }
+}
+
+test "only a taxon that's found, and stays below the limit, is magnified" {
+  expect Panel(bog(), 2, scale).outline.is_empty()
+  expect Panel(bog(), 3, scale)
+    == Panel { taxon: 3, silhouette: [8, 2], outline: [80, 20], width: 80 }
+  expect Panel(bog(), 4, scale) == Panel { taxon: 4, silhouette: [0, 0], outline: [], width: 10 }
+}
+
+test "groups stay together, and those outside the base count go last" {
+  groups = arrange(bog(), scale)
+  expect groups.map(group => "{group.name} {group.panels.map(panel => panel.taxon)}")
+    == ["Trees [1, 3, 4]", "Herbs [2]", "Mosses [0]"]
+}
+
+test "the largest percentage fits at the largest scale" {
+  flood = Percentages(counts.parse("taxon,group,1,2\na,In,1,1\nb,Out,1e9,0"), ["In"])
+  expect Panel(flood, 1, Scale { ..scale, pixels_per_percent: 100 }).width == 10_000_000_000_000
+}
