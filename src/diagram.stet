@@ -1,18 +1,23 @@
 // Puts the whole diagram together, from left to right.
 import ./axes
+import ./clustering { Tree }
 import ./figure { Figure }
 import ./panels { Scale }
 import ./percentages { Percentages }
 import ./silhouettes
+import ./zonation
+import ./zones { Zone }
 
 pub type Height = Int where 100 <= it <= 1_000_000
 
 pub data Look { title: Text, height: Height, scale: Scale }
 
-pub fn draw(percentages: Percentages, look: Look) -> Text {
+pub fn draw(percentages: Percentages, tree: Tree, zones: [Zone], look: Look) -> Text {
   depths = percentages.spectra.map(spectrum => spectrum.depth)
   var figure = Figure(depths[0], depths[depths.size - 1], look.height)
   axes.draw_depths(edit figure)
+  silhouettes_left = figure.right
   silhouettes.draw(edit figure, percentages, look.scale)
+  zonation.draw(edit figure, percentages, tree, zones, silhouettes_left)
   figure.into_svg(look.title)
 }

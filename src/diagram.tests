@@ -1,6 +1,7 @@
 // These tests measure the finished SVG.
 import ./counts
 import ./svg { Point }
+import ./zones { cut }
 
 const pond = """
   taxon,group,0,10,30,50
@@ -17,8 +18,10 @@ const look = Look {
   scale: Scale { pixels_per_percent: 2, rare_below: 5, magnification: 10 },
 }
 
-fn draw_pond() -> Text {
-  draw(Percentages(counts.parse(pond), ["Trees", "Herbs"]), look)
+fn draw_pond(zone_count: Int = 2, text: Str = pond) -> Text {
+  percentages = Percentages(counts.parse(text), ["Trees", "Herbs"])
+  tree = Tree(percentages)
+  draw(percentages, tree, cut(tree, zone_count), look)
 }
 
 fn elements(image: Str, class: Str) -> List<Str> {
@@ -65,4 +68,33 @@ test "names are slanted and escaped" {
   image = draw_pond()
   expect image.contains("rotate(-50)'>Poaceae &lt;40 µm</text>")
   expect image.contains("<title>Pond &amp; bog</title>")
+}
+
+fn labels(image: Str, class: Str) -> List<Text> {
+  elements(image, class).map(element => {
+    rest = element.cut('>').1 else panic("a text element has content")
+    copy rest.cut('<').0
+  })
+}
+
+test "zone lines lie halfway between samples" {
+  expect shapes(draw_pond(1), "zone-line").is_empty()
+  expect shapes(draw_pond(2), "zone-line").map(line => line[0].y) == [200.0]
+  expect shapes(draw_pond(4), "zone-line").map(line => line[0].y) == [50.0, 200.0, 400.0]
+  expect labels(draw_pond(2), "zone")
+    == ["1 · Poaceae &lt;40 µm–Pinus", "2 · Pinus–Poaceae &lt;40 µm"]
+}
+
+test "the tree joins each pair of samples, and then the two pairs" {
+  branches = shapes(draw_pond(), "branch")
+  expect branches.map(branch => (branch[0].y, branch[3].y))
+    == [(300.0, 500.0), (0.0, 100.0), (50.0, 400.0)]
+  expect branches[0][0].x < branches[0][1].x < branches[1][1].x < branches[2][1].x
+  expect (branches[2][0].x, branches[2][3].x) == (branches[1][1].x, branches[0][1].x)
+}
+
+test "identical samples have a flat tree" {
+  [branch] =
+    shapes(draw_pond(1, "taxon,group,1,2\nPinus,Trees,5,9"), "branch") else panic("one merge")
+  expect branch.all(point => point.x == branch[0].x)
 }

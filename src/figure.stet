@@ -10,14 +10,13 @@ const caption_line_height = 16.0
 
 // These match style.html.
 pub const font_size = 11.0
-pub const small_font_size = 9.0
 const heading_font_size = 12.0
 const title_font_size = 20.0
 
 pub const tick_length = 5.0
 
 // How far a label's baseline is below the point that it's centered on.
-pub const text_drop = 3.5
+const text_drop = 3.5
 
 pub type Figure {
   pub readonly top_depth: F64,
@@ -55,6 +54,16 @@ pub fn Figure.add_heading(edit self, x: F64, words: Str) {
   @heading_corner.y = min(@heading_corner.y, -8.0 - length * angle.sin())
 }
 
+// Hangs a tick and its label below a horizontal axis.
+pub fn Figure.add_bottom_tick(edit self, x: F64, y: F64, label: Str) {
+  @add(svg.vertical("axis", x, y, y + tick_length))
+  if not label.is_empty() { @add(svg.text("small middle", x, y + 15.0, label)) }
+}
+
+pub fn Figure.add_label(edit self, x: F64, label: Label) {
+  @add(svg.text(label.class, x, label.y + text_drop, label.words))
+}
+
 // Adds a line to the notes at the bottom.
 pub fn Figure.add_caption(edit self, words: Str, class: Str = "caption") {
   @captions.push(Caption { class, words })
@@ -74,6 +83,23 @@ pub fn Figure.into_svg(take self, title: Str) -> Text {
 
   top_left = Point { x: -margin, y: title_y - title_font_size - margin }
   svg.document(title, top_left, Point { x: right + margin, y: bottom + margin }, @shapes)
+}
+
+// A line of text that's centered on a level of the core.
+pub data Label { y: F64, words: Text, class: Text }
+
+// Leaves out each label that would overlap one that's kept. Earlier labels have priority.
+pub fn uncrowded(labels: [Label]) -> List<Label> {
+  var kept = List<Label>()
+  for label in labels {
+    if kept.all(other => (other.y - label.y).abs() > font_size) { kept.push(label) }
+  }
+
+  kept
+}
+
+pub fn width_of(labels: [Label]) -> F64 {
+  labels.map(label => svg.text_width(label.words, font_size)).max() else 0.0
 }
 
 // Returns the smallest of … 0.5, 1, 2, 5, 10, 20 … that's at least `least`.

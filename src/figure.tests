@@ -12,3 +12,8 @@ test "depth runs down the page, and columns run across it" {
   expect figure.add_column(30.0) == 0.0
   expect figure.add_column(5.0) == 30.0
 }
+
+test "of two labels that would overlap, the first is kept" {
+  labels = [20.0, 12.0, 5.0, 40.0].map(y => Label { y, words: "", class: "" })
+  expect uncrowded(labels).map(label => label.y) == [20.0, 5.0, 40.0]
+}

@@ -106,12 +106,13 @@ fn run(options: Options) -> u8 {
     return report(:bad_command, "can't make {zone_count} zones from {tree.sample_count()} samples")
   }
 
+  core_zones = zones.cut(tree, zone_count)
   exit_code = flag_reversals(dating)
   ages = dating?.age_model()
   output = match options.make {
-    :diagram => diagram.draw(percentages, options.look())
+    :diagram => diagram.draw(percentages, tree, core_zones, options.look())
     :percentages => tables.percentage_table(percentages, ages)
-    :zones => tables.zone_table(percentages, zones.cut(tree, zone_count), ages)
+    :zones => tables.zone_table(percentages, core_zones, ages)
   }
 
   io.save_or_print(options.out?.path(), add => add(output))

@@ -1,6 +1,6 @@
 // Draws the taxa side by side, a group at a time.
 import markup
-import ./figure { Figure, font_size, tick_length, ticks }
+import ./figure { Figure, font_size, ticks }
 import ./panels { Panel, Pixels, Scale }
 import ./percentages { Percentages }
 import ./svg { Color, Point }
@@ -25,11 +25,9 @@ fn draw_percent_axis(edit figure: Figure, left: F64, width: F64, scale: Scale) {
   // A taxon outside the base count can reach any percentage, so a huge panel gets fewer ticks.
   spacing = max(least_tick_spacing, width / 100.0)
   for tick in ticks(0.0, width / per_percent, spacing / per_percent) {
-    x = left + tick.value * per_percent
-    figure.add(svg.vertical("axis", x, y, y + tick_length))
-    if tick.value > 0.0 {
-      figure.add(svg.text("small middle", x, y + 15.0, tick.label))
-    }
+    // A label at 0 would run into the last one of the panel before.
+    label = if tick.value > 0.0 { tick.label } else { "" }
+    figure.add_bottom_tick(left + tick.value * per_percent, y, label)
   }
 }
 

@@ -2,7 +2,7 @@
 text { font-family: Helvetica, Arial, "Liberation Sans", sans-serif; font-size: 11px; fill: #222 }
 polyline { fill: none }
 .middle { text-anchor: middle }
-.end { text-anchor: end }
+.depth { text-anchor: end }
 .small { font-size: 9px }
 .title { font-size: 20px; font-weight: bold }
 .heading { font-size: 12px }
@@ -13,6 +13,11 @@ polyline { fill: none }
 .baseline { stroke: currentColor; stroke-width: 0.6 }
 .silhouette { fill: currentColor }
 .outline { fill: currentColor; fill-opacity: 0.1; stroke: currentColor; stroke-width: 0.6; stroke-linejoin: round }
+.band { fill: #ece8de }
+.pale-band { fill: #f7f5ef }
+.zone-halo { stroke: white; stroke-width: 0.9; stroke-opacity: 0.7 }
+.zone-line { stroke: #333; stroke-width: 0.9; stroke-dasharray: 5 3 }
+.branch { stroke: #222; stroke-width: 0.8 }
 .forest { color: #24593c }
 .olive { color: #738a2b }
 .ochre { color: #b9791a }

@@ -23,6 +23,10 @@ pub fn polygon(class: Str, points: [Point]) -> Html {
   "<polygon class='{class}' points='{point_list(points)}'/>\n"
 }
 
+pub fn rectangle(class: Str, a: Point, b: Point) -> Html {
+  polygon(class, [a, Point { x: b.x, y: a.y }, b, Point { x: a.x, y: b.y }])
+}
+
 pub fn horizontal(class: Str, left: F64, right: F64, y: F64) -> Html {
   polyline(class, [Point { x: left, y }, Point { x: right, y }])
 }
