@@ -1,5 +1,6 @@
 // Draws the scales down the left of the diagram.
-import ./figure { Figure, Label, tick_length, ticks, width_of }
+import ./dates { AgeModel }
+import ./figure { Figure, Label, tick_length, ticks, uncrowded, width_of }
 import ./svg
 
 const tick_spacing = 30.0  // The least distance between ticks, where they're evenly spaced.
@@ -16,8 +17,39 @@ fn draw_axis(edit figure: Figure, heading: Str, top: F64, bottom: F64, labels: [
 }
 
 pub fn draw_depths(edit figure: Figure) {
-  least_step = (figure.bottom_depth - figure.top_depth) * tick_spacing / figure.height
-  labels = ticks(figure.top_depth, figure.bottom_depth, least_step)
+  (top, bottom) = (F64(figure.top_depth), F64(figure.bottom_depth))
+  least_step = (bottom - top) * tick_spacing / figure.height
+  labels = ticks(top, bottom, least_step)
     .map(tick => Label { y: figure.y(tick.value), words: tick.label, class: "depth" })
   draw_axis(edit figure, "Depth (cm)", 0.0, figure.height, labels)
+}
+
+// The axis covers only the depths that are both sampled and between dates.
+pub fn draw_ages(edit figure: Figure, model: AgeModel, unit: Str) {
+  top = max(figure.top_depth, model.dates[0].depth)
+  bottom = min(figure.bottom_depth, model.dates[model.dates.size - 1].depth)
+  if top >= bottom {
+    figure.add_caption(
+      "No age axis is drawn, because the dates span none of the sampled core.",
+      "warning",
+    )
+    return
+  }
+
+  youngest = model.age_at(top) else panic("the top is between dates")
+  oldest = model.age_at(bottom) else panic("the bottom is between dates")
+  (top_y, bottom_y) = (figure.y(F64(top)), figure.y(F64(bottom)))
+  least_step = max(1.0, F64(oldest - youngest) * tick_spacing / (bottom_y - top_y))
+
+  var labels = List<Label>()
+  for tick in ticks(F64(youngest), F64(oldest), least_step) {
+    age = tick.value.to_int() else panic("a tick is near the dates' ages")
+    if model.depth_at(age) is some(depth) and F64(top) <= depth <= F64(bottom) {
+      labels.push(Label { y: figure.y(depth), words: tick.label, class: "age" })
+    }
+  }
+
+  // Ticks bunch up where sediment gathered slowly.
+  draw_axis(edit figure, "Age ({unit})", top_y, bottom_y, uncrowded(labels))
+  figure.add_caption("Ages are interpolated in straight lines between the dated layers.")
 }

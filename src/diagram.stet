@@ -1,6 +1,8 @@
 // Puts the whole diagram together, from left to right.
 import ./axes
+import ./chronology
 import ./clustering { Tree }
+import ./dates { Dating }
 import ./figure { Figure }
 import ./panels { Scale }
 import ./percentages { Percentages }
@@ -10,11 +12,18 @@ import ./zones { Zone }
 
 pub type Height = Int where 100 <= it <= 1_000_000
 
-pub data Look { title: Text, height: Height, scale: Scale }
+pub data Look { title: Text, age_unit: Text, height: Height, scale: Scale }
 
-pub fn draw(percentages: Percentages, tree: Tree, zones: [Zone], look: Look) -> Text {
+pub fn draw(
+  percentages: Percentages,
+  tree: Tree,
+  zones: [Zone],
+  dating: Dating?,
+  look: Look,
+) -> Text {
   depths = percentages.spectra.map(spectrum => spectrum.depth)
   var figure = Figure(depths[0], depths[depths.size - 1], look.height)
+  if dating is some(dated) { chronology.draw(edit figure, dated, look.age_unit) }
   axes.draw_depths(edit figure)
   silhouettes_left = figure.right
   silhouettes.draw(edit figure, percentages, look.scale)

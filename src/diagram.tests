@@ -1,5 +1,6 @@
 // These tests measure the finished SVG.
 import ./counts
+import ./dates
 import ./svg { Point }
 import ./zones { cut }
 
@@ -14,14 +15,15 @@ const pond = """
 // Each centimeter is 10 pixels, and each percent is 2.
 const look = Look {
   title: "Pond & bog",
+  age_unit: "years",
   height: 500,
   scale: Scale { pixels_per_percent: 2, rare_below: 5, magnification: 10 },
 }
 
-fn draw_pond(zone_count: Int = 2, text: Str = pond) -> Text {
+fn draw_pond(zone_count: Int = 2, text: Str = pond, dating: Dating? = none) -> Text {
   percentages = Percentages(counts.parse(text), ["Trees", "Herbs"])
   tree = Tree(percentages)
-  draw(percentages, tree, cut(tree, zone_count), look)
+  draw(percentages, tree, cut(tree, zone_count), dating, look)
 }
 
 fn elements(image: Str, class: Str) -> List<Str> {
@@ -97,4 +99,39 @@ test "identical samples have a flat tree" {
   [branch] =
     shapes(draw_pond(1, "taxon,group,1,2\nPinus,Trees,5,9"), "branch") else panic("one merge")
   expect branch.all(point => point.x == branch[0].x)
+}
+
+fn draw_dated_pond(rows: Str, rejected: [Text] = []) -> Text {
+  draw_pond(dating: Dating(dates.parse("label,depth,age\n{rows.replace(" ", "\n")}"), rejected))
+}
+
+// Gives each label with the level that it's centered on.
+fn age_ticks(image: Str) -> Text {
+  ages = labels(image, "age")
+  baselines = elements(image, "age").filter_map(element => attribute(element, "y").to_float())
+  List.filled_by(ages.size, i => "{ages[i]}@{baselines[i] - 3.5}").join(" ")
+}
+
+test "age ticks follow the rate of sedimentation, and stop where the dates do" {
+  image = draw_dated_pond("a,10,1000 b,20,2000 x,22,50 c,25,3000", ["x"])
+  expect age_ticks(image) == "1000@100 1500@150 2000@200 2500@225 3000@250"
+  expect labels(image, "accepted") == ["a: 1000", "b: 2000", "c: 3000"]
+  expect labels(image, "rejected") == ["x: 50"]
+}
+
+test "dates beyond the samples give ages, but aren't drawn" {
+  image = draw_dated_pond("a,-50,0 b,100,6")
+  expect age_ticks(image) == "2@0 3@250 4@500"
+  expect labels(image, "accepted").is_empty()
+  expect labels(draw_dated_pond("a,60,0 b,100,6"), "warning")
+    == ["No age axis is drawn, because the dates span none of the sampled core."]
+}
+
+test "reversed dates are marked, and there's no age axis" {
+  image = draw_dated_pond("a,10,1000 b,20,3000 c,30,2000")
+  expect age_ticks(image) == ""
+  expect labels(image, "flagged") == ["b: 3000", "c: 2000"]
+  expect labels(image, "accepted") == ["a: 1000"]
+  expect labels(image, "warning")[1]
+    == "c (age 2000 at 30 cm) is younger than b (age 3000 at 20 cm) above it."
 }

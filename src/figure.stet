@@ -19,8 +19,8 @@ pub const tick_length = 5.0
 const text_drop = 3.5
 
 pub type Figure {
-  pub readonly top_depth: F64,
-  pub readonly bottom_depth: F64,
+  pub readonly top_depth: Depth,
+  pub readonly bottom_depth: Depth,
   pub readonly height: F64,
   pub readonly right: F64 = 0.0,                     // Where the next column starts.
   heading_corner: Point = Point { x: 0.0, y: 0.0 },  // How far right and up the headings reach.
@@ -33,11 +33,11 @@ data Caption { class: Text, words: Text }
 pub fn Figure.new(top: Depth, bottom: Depth, height: Int) -> Figure {
   require top < bottom
 
-  Figure { top_depth: F64(top), bottom_depth: F64(bottom), height: F64(height) }
+  Figure { top_depth: top, bottom_depth: bottom, height: F64(height) }
 }
 
 pub fn Figure.y(self, depth: F64) -> F64 {
-  (depth - @top_depth) / (@bottom_depth - @top_depth) * @height
+  (depth - F64(@top_depth)) / F64(@bottom_depth - @top_depth) * @height
 }
 
 // Makes room for a column, and returns its left edge.

@@ -26,6 +26,7 @@ data Options {
   make: Product = :diagram,  // an SVG diagram, or a CSV table
   out: cli.File?,  // save to this file instead of printing
   title: Text = "Pollen diagram",  // the heading of the diagram
+  age_unit: Text = "cal yr BP",  // what the age axis calls its years
   height: Height = 600,  // the height of the core, in pixels
   scale: PixelsPerPercent = 2,  // pixels for each percent
   rare: RareLimit = 5,  // magnify the taxa that stay below this percentage
@@ -44,7 +45,7 @@ Options is cli.Cli {
 
 fn Options.look(self) -> Look {
   scale = Scale { pixels_per_percent: @scale, rare_below: @rare, magnification: @magnify }
-  Look { title: @title, height: @height, scale }
+  Look { title: @title, age_unit: @age_unit, height: @height, scale }
 }
 
 data BadInput { message: Text }
@@ -110,7 +111,7 @@ fn run(options: Options) -> u8 {
   exit_code = flag_reversals(dating)
   ages = dating?.age_model()
   output = match options.make {
-    :diagram => diagram.draw(percentages, tree, core_zones, options.look())
+    :diagram => diagram.draw(percentages, tree, core_zones, dating, options.look())
     :percentages => tables.percentage_table(percentages, ages)
     :zones => tables.zone_table(percentages, core_zones, ages)
   }

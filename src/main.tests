@@ -76,6 +76,18 @@ test "dates that run backward are flagged, and give no ages" with scenarios {
   })
 }
 
+test "the diagram has an age axis only once the dates are in order" with scenarios {
+  with_pond(() => {
+    flagged = run_command("{pond_command} -d dates.csv")
+    expect (flagged.exit_code, flagged.stderr) == (3, reversal_warning)
+    expect flagged.stdout.ends_with("</svg>\n") and not flagged.stdout.contains("Age (")
+
+    mended = run_command("{pond_command} -d dates.csv --reject B --age-unit varves")
+    expect (mended.exit_code, mended.stderr) == (0, "")
+    expect mended.stdout.contains("Age (varves)")
+  })
+}
+
 test "rejecting the bad date brings the ages back" with scenarios {
   command = "{pond_command} -d dates.csv --reject B"
   with_pond(() => {

@@ -2,12 +2,16 @@
 text { font-family: Helvetica, Arial, "Liberation Sans", sans-serif; font-size: 11px; fill: #222 }
 polyline { fill: none }
 .middle { text-anchor: middle }
-.depth { text-anchor: end }
+.depth, .age { text-anchor: end }
 .small { font-size: 9px }
 .title { font-size: 20px; font-weight: bold }
 .heading { font-size: 12px }
 .group { font-weight: bold; fill: currentColor }
 .caption { fill: #555 }
+.warning, .flagged, .flagged-marker { fill: #c0201c; font-weight: bold }
+.accepted-marker { fill: #222 }
+.rejected { fill: #777; text-decoration: line-through }
+.rejected-marker { fill: white; stroke: #777 }
 .axis { stroke: #222; stroke-width: 0.8 }
 .group-bar { stroke: currentColor; stroke-width: 3 }
 .baseline { stroke: currentColor; stroke-width: 0.6 }
