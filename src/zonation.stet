@@ -9,35 +9,28 @@ const padding = 8.0
 const tree_width = 200.0
 const tree_tick_spacing = 25.0
 
-// Labels the zones in a column of their own. Where there isn't room for all, the thickest win.
-fn draw_labels(edit figure: Figure, percentages: Percentages, zones: [Zone], edges: [F64]) {
+// Where there isn't room to name every zone, the thickest win.
+fn zone_labels(percentages: Percentages, zones: [Zone], edges: [F64]) -> List<Label> {
   by_thickness = List.filled_by(zones.size, i => i).sorted_by(i => edges[i] - edges[i + 1])
-  labels = uncrowded(by_thickness.map(i => Label {
+  uncrowded(by_thickness.map(i => Label {
     y: (edges[i] + edges[i + 1]) / 2.0,
     words: "{zone_number(zones, i)} · {zones[i].name(percentages)}",
     class: "zone",
   }))
+}
 
-  left = figure.add_column(width_of(labels) + 2.0 * padding)
-  figure.add_heading(left + 2.0 * padding, "Zone")
-  for i in 0..zones.size {
-    class = if i % 2 == 0 { "band" } else { "pale-band" }
-    figure.add(
-      svg.rectangle(
-        class,
-        Point { x: left, y: edges[i] },
-        Point { x: figure.right, y: edges[i + 1] },
-      )
-    )
+// Bands carry the zones across their names and the tree, where lines would strike through them.
+fn draw_bands(edit figure: Figure, left: F64, edges: [F64]) {
+  for i in 1..edges.size {
+    class = if i % 2 == 1 { "band" } else { "pale-band" }
+    top_left = Point { x: left, y: edges[i - 1] }
+    figure.add(svg.rectangle(class, top_left, Point { x: figure.right, y: edges[i] }))
   }
-
-  for label in labels { figure.add_label(left + padding, label) }
 }
 
 // Each merge stands at the total sum of squares after it. That only grows, so branches never double
 // back.
-fn draw_tree(edit figure: Figure, tree: Tree, levels: [F64]) {
-  left = figure.add_column(tree_width + padding) + padding
+fn draw_tree(edit figure: Figure, left: F64, tree: Tree, levels: [F64]) {
   figure.add_heading(left + padding, "CONISS")
 
   total = tree.total_cost()
@@ -72,7 +65,7 @@ fn draw_tree(edit figure: Figure, tree: Tree, levels: [F64]) {
   )
 }
 
-// A zone line lies halfway between two samples, and runs from `lines_from` across the tree.
+// A zone line lies halfway between two samples, and runs from `lines_from` to the zones' names.
 pub fn draw(
   edit figure: Figure,
   percentages: Percentages,
@@ -82,10 +75,17 @@ pub fn draw(
 ) {
   levels = percentages.spectra.map(spectrum => figure.y(F64(spectrum.depth)))
   boundaries = zones[1..].map(zone => (levels[zone.start - 1] + levels[zone.start]) / 2.0)
-  draw_labels(edit figure, percentages, zones, [0.0] + boundaries + [figure.height])
-  draw_tree(edit figure, tree, levels)
   for y in boundaries {
     figure.add(svg.horizontal("zone-halo", lines_from, figure.right, y))
     figure.add(svg.horizontal("zone-line", lines_from, figure.right, y))
   }
+
+  edges = [0.0] + boundaries + [figure.height]
+  labels = zone_labels(percentages, zones, edges)
+  labels_left = figure.add_column(width_of(labels) + 2.0 * padding)
+  tree_left = figure.add_column(tree_width + padding)
+  draw_bands(edit figure, labels_left, edges)
+  figure.add_heading(labels_left + 2.0 * padding, "Zone")
+  for label in labels { figure.add_label(labels_left + padding, label) }
+  draw_tree(edit figure, tree_left, tree, levels)
 }
