@@ -2,7 +2,7 @@
 import ./counts
 import ./dates
 import ./svg { Point }
-import ./zones { cut }
+import ./zones { broken_stick_count, cut }
 
 const pond = """
   taxon,group,0,10,30,50
@@ -134,4 +134,50 @@ test "reversed dates are marked, and there's no age axis" {
   expect labels(image, "accepted") == ["a: 1000"]
   expect labels(image, "warning")[1]
     == "c (age 2000 at 30 cm) is younger than b (age 3000 at 20 cm) above it."
+}
+
+data Level { depth: counts.Depth, pine: counts.Count, cattail: counts.Count }
+
+test "any core can be drawn, with any dates and any look" (
+  first: Level,
+  rest: List<Level>,
+  dated_depths: List<counts.Depth>,
+  ages: List<dates.Age>,
+  is_in_order: Bool,
+  any_look: Look,
+) {
+  var levels = rest + [first]
+  levels.sort_by(level => level.depth)
+  levels.dedup_by(level => level.depth)
+  if levels.size < 2 { return }  // Such a core is refused when it's read.
+
+  core = counts.parse("""
+    taxon,group,{levels.map(level => "{level.depth}").join(",")}
+    Pinus,Trees,{levels.map(level => "{level.pine}").join(",")}
+    Typha,Aquatics,{levels.map(level => "{level.cattail}").join(",")}
+    Tilia,Trees{",1".repeat(levels.size)}
+    """)
+  percentages = Percentages(core, ["Trees"])
+  tree = Tree(percentages)
+
+  depths = Set.of(dated_depths).keys().sorted()
+  years = if is_in_order { ages.sorted() } else { ages }
+  layers = List.filled_by(min(depths.size, years.size), i => dates.Date {
+    label: "{i}",
+    depth: depths[i],
+    age: years[i],
+  })
+
+  dating: Dating? = if layers.size >= 2 { Dating(layers, []) } else { none }
+
+  image = draw(percentages, tree, cut(tree, broken_stick_count(tree)), dating, any_look)
+  [left, top, width, height] = attribute(image, "viewBox")
+      .words()
+      .filter_map(word => word.to_float())
+    else panic("a viewBox has four numbers")
+  for class in ["silhouette", "outline", "branch", "zone-line", "axis"] {
+    for shape in shapes(image, class) {
+      expect shape.all(point => left < point.x < left + width and top < point.y < top + height)
+    }
+  }
 }

@@ -122,3 +122,19 @@ test "a wrong command is refused" with scenarios {
     expect read_file("pond.csv") == pond
   })
 }
+
+test "a damaged file is drawn or refused, and never causes a crash" (position: u8, new_byte: u8?)
+    with scenarios {
+  (name, text) = each(("pond.csv", pond), ("dates.csv", pond_dates))
+  var damaged = copy text.bytes
+  at = Int(position) % damaged.size
+  if new_byte is some(byte) { damaged[at] = byte } else { damaged.truncate(at) }
+
+  with_pond(() => {
+    write_file(name, damaged)
+    ended = run_command("{pond_command} -d dates.csv")
+    expect ended.exit_code <= 3
+    expect ended.stdout.ends_with("</svg>\n") == (ended.exit_code is 0 | 3)
+    expect ended.stderr.is_empty() == (ended.exit_code == 0)
+  })
+}

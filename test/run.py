@@ -1,0 +1,62 @@
+#!/usr/bin/env python3
+"""Runs the built program on the example and on a very large core, and reads its SVG as XML."""
+import os
+import random
+import subprocess
+from pathlib import Path
+from xml.etree import ElementTree
+
+EXAMPLE = Path(__file__).resolve().parent.parent / "example"
+
+
+def run(*arguments, exit_code=0):
+    ended = subprocess.run([os.environ["PROGRAM"], *arguments], capture_output=True)
+    assert ended.returncode == exit_code, (ended.returncode, ended.stderr)
+    return ended.stdout.decode()
+
+
+def draw(*arguments, exit_code=0):
+    run(*arguments, "-o", "out.svg", exit_code=exit_code)
+    return ElementTree.parse("out.svg")
+
+
+def find(image, class_name):
+    return image.findall(f".//*[@class='{class_name}']")
+
+
+def test_example():
+    command = [EXAMPLE / "counts.csv", "-d", EXAMPLE / "dates.csv"]
+    command += ["-s", "Trees", "-s", "Shrubs", "-s", "Herbs"]
+
+    image = draw(*command, exit_code=3)
+    assert [label.text for label in find(image, "flagged")] == ["HM-8: 6120", "HM-3: 5480"]
+    assert not find(image, "age")
+
+    image = draw(*command, "--reject", "HM-8", "--title", "<Mere> & 'moss'\x01")
+    assert find(image, "title")[0].text == "<Mere> & 'moss'\ufffd"
+    assert [int(label.text) for label in find(image, "age")] == list(range(0, 15000, 1000))
+    assert len(find(image, "silhouette")) == 23
+    assert len(find(image, "zone-line")) == 3
+
+
+def test_large_core():
+    """The vegetation changes every 2,000 samples, and the zones have to find those changes."""
+    samples, taxa, zone_size = 10_000, 300, 2_000
+    rng = random.Random(1)
+    with open("large.csv", "w") as file:
+        print("taxon,group", *range(samples), sep=",", file=file)
+        for taxon in range(taxa):
+            means = [rng.randrange(100) for _ in range(samples // zone_size)]
+            counts = (means[depth // zone_size] + rng.getrandbits(3) for depth in range(samples))
+            print(f"Taxon {taxon},Trees", *counts, sep=",", file=file)
+
+    rows = run("large.csv", "-s", "Trees", "--make", "zones").splitlines()[1:]
+    assert [int(row.split(",")[1]) for row in rows] == list(range(0, samples, zone_size))
+
+    image = draw("large.csv", "-s", "Trees")
+    assert len(find(image, "silhouette")) == taxa
+    assert len(find(image, "branch")) == samples - 1
+
+
+test_example()
+test_large_core()
