@@ -87,6 +87,12 @@ pub fn parse(text: Str) -> List<Date> {
 }
 
 pub fn Dating.new(dates: [Date], rejected_labels: [Text]) -> Dating {
+  // Only the lab can leave a date out.
+  claim if succeeds {
+    every date in dates { result.used.has(date) == not rejected_labels.has(date.label) }
+  }
+
+  // The dates that are left either give the ages, or really do run backward and are flagged.
   claim if succeeds {
     goes_down(result.used) and match result.outcome {
       :in_order(model) => model.dates == result.used

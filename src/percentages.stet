@@ -110,6 +110,8 @@ spec fn is_spectrum_of(
 }
 
 pub fn Percentages.new(core: Core, chosen_groups: [Text]) -> Percentages {
+  claim fails
+    == any sample in core.samples { chosen_total(core.taxa, chosen_groups, sample.counts) < 100 }
   claim if succeeds {
     result.spectra.size == core.samples.size and every i, sample in core.samples {
       is_spectrum_of(result.spectra[i], core.taxa, chosen_groups, sample)
