@@ -16,3 +16,21 @@
 4. All silhouettes use the same width per percent, and none is cut off or runs into the next.
 5. Dates that run backward with depth are flagged, and no age is ever worked out from them.
 6. A mistake in our files is reported, and never drawn as if it were data.
+
+## Other rules
+- Depths and dates may come in any order. A core needs two depths, and a dates file needs two dates
+  that aren't rejected.
+- A depth, a taxon or a date's label that's listed twice is refused. Case is ignored in the names of
+  taxa and groups, but not in labels.
+- A sample with less than one grain in the chosen groups is refused, and not skipped.
+- Counts have at most 2 decimal places and depths 3. No count, depth or age is beyond a billion.
+- Two dates at one depth are refused unless one is rejected. Equal ages at different depths are fine.
+- Columns after `age` in the dates file, such as errors, are ignored. A reversal of one year is flagged.
+- Ages aren't extrapolated. A date above or below all the samples gives ages, but has no marker.
+- Groups in the base count are drawn first. Otherwise groups and taxa keep the file's order.
+- A panel widens to fit its taxon, even past 100%. A taxon that's never found gets an empty panel.
+- When merges tie, the shallower goes first.
+- Zones are numbered from the bottom, and named for the two most abundant taxa in the base count.
+- A zone line is halfway between two samples. The zone table gives the first and last samples instead.
+- Labels that would overlap are left out. Flagged dates and thicker zones keep theirs.
+- Tables round percentages to 2 places, and put `'` before a name that a spreadsheet would run.
