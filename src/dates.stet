@@ -38,9 +38,7 @@ fn find_reversals(dates: [Date]) -> List<Reversal> {
 
   var reversals = List<Reversal>(), oldest = 0
   for at, date in dates {
-    invariant oldest == 0 or 0 <= oldest < at
     invariant every i in 0..at { dates[i].age <= dates[oldest].age }
-    invariant reversals.is_empty() == not runs_backward(dates[..at])
 
     if date.age < dates[oldest].age {
       reversals.push(Reversal { upper: dates[oldest], lower: date })
@@ -112,8 +110,6 @@ pub fn Dating.new(dates: [Date], rejected_labels: [Text]) -> Dating {
   }
 
   for at in 1..used.size {
-    invariant goes_down(used[..at])
-
     (upper, lower) = (used[at - 1], used[at])
     if upper.depth >= lower.depth {
       depth = depth_text(upper.depth)

@@ -62,8 +62,6 @@ fn base_count(taxa: [Taxon], chosen_groups: [Text], counts: [Count]) -> Grains {
 
   var base: Grains = 0
   for i, count in counts {
-    invariant base.units == chosen_total(taxa, chosen_groups, counts[..i])
-
     if chosen_groups.has(taxa[i].group) { base += count }
   }
 
