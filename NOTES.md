@@ -34,3 +34,4 @@
 - A zone line is halfway between two samples. The zone table gives the first and last samples instead.
 - Labels that would overlap are left out. Flagged dates and thicker zones keep theirs.
 - Tables round percentages to 2 places, and put `'` before a name that a spreadsheet would run.
+  A row that has such a name, or a negative number, has all its cells quoted.
