@@ -49,6 +49,9 @@ pub fn cut(tree: Tree, zone_count: Int) -> List<Zone> {
   sample_count = tree.sample_count()
   var zones = List.filled_by(sample_count, i => Zone { start: i, end: i + 1 })
   for step in 0..sample_count - zone_count {
+    // The zones start as single samples, and joining two neighbors leaves no gap or overlap.
+    invariant divides_core(zones, sample_count)
+
     upper = tree.merges[step].upper
     lower = zones.remove(upper + 1)
     zones[upper].end = lower.end
