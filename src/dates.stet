@@ -32,13 +32,46 @@ spec fn runs_backward(dates: [Date]) -> Bool {
   }
 }
 
+// Whether each reversal names two of these dates, of which the deeper really is the younger.
+spec fn are_real(reversals: [Reversal], dates: [Date]) -> Bool {
+  every pair in reversals {
+    dates.has(pair.upper)
+      and dates.has(pair.lower)
+      and pair.lower.depth > pair.upper.depth
+      and pair.lower.age < pair.upper.age
+  }
+}
+
+// Whether each date that's younger than one above it is named.
+spec fn are_complete(reversals: [Reversal], dates: [Date]) -> Bool {
+  every date in dates {
+    every other in dates {
+      if date.depth > other.depth and date.age < other.age {
+        any pair in reversals { pair.lower == date }
+      }
+    }
+  }
+}
+
 // Pairs each date that's younger than one above it with the oldest of those.
 fn find_reversals(dates: [Date]) -> List<Reversal> {
+  proved require goes_down(dates)
   claim result.is_empty() == not runs_backward(dates)
+  claim are_real(result, dates)
+  claim are_complete(result, dates)
 
   var reversals = List<Reversal>(), oldest = 0
   for at, date in dates {
     invariant every i in 0..at { dates[i].age <= dates[oldest].age }
+    invariant oldest <= at
+    invariant are_real(reversals, dates)
+    invariant every j in 0..at {
+      every i in 0..j {
+        if dates[j].age < dates[i].age {
+          any pair in reversals { pair.lower == dates[j] }
+        }
+      }
+    }
 
     if date.age < dates[oldest].age {
       reversals.push(Reversal { upper: dates[oldest], lower: date })
@@ -84,10 +117,32 @@ pub fn parse(text: Str) -> List<Date> {
   dates
 }
 
+spec fn share_a_depth(dates: [Date]) -> Bool {
+  any j in 0..dates.size {
+    any i in 0..j { dates[i].depth == dates[j].depth }
+  }
+}
+
 pub fn Dating.new(dates: [Date], rejected_labels: [Text]) -> Dating {
+  // Dates are refused for these three reasons alone, and so never for their ages.
+  spec kept = dates.filter(date => not rejected_labels.has(date.label))
+  claim fails
+    == (kept.size < 2 or share_a_depth(kept) or any label in rejected_labels {
+      every date in dates { date.label != label }
+    })
+
   // Only the lab can leave a date out.
   claim if succeeds {
     every date in dates { result.used.has(date) == not rejected_labels.has(date.label) }
+  }
+
+  // No date is made up, and those that are left out are kept to be drawn.
+  claim if succeeds {
+    every date in result.used { dates.has(date) }
+  }
+
+  claim if succeeds {
+    result.rejected == dates.filter(date => rejected_labels.has(date.label))
   }
 
   // The dates that are left either give the ages, or really do run backward and are flagged.
@@ -96,6 +151,11 @@ pub fn Dating.new(dates: [Date], rejected_labels: [Text]) -> Dating {
       :in_order(model) => model.dates == result.used
       :reversed(reversals) => runs_backward(result.used) and not reversals.is_empty()
     }
+  }
+
+  // Every pair that's flagged runs backward, and no date that does so goes unflagged.
+  claim if succeeds and result.outcome is :reversed(reversals) {
+    are_real(reversals, result.used) and are_complete(reversals, result.used)
   }
 
   for label in rejected_labels {

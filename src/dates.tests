@@ -16,6 +16,12 @@ test "every date that's younger than one above it is flagged" {
   expect flags("a,10,100 b,20,900 c,30,300 d,40,400 e,50,1000") == ["c<b", "d<b"]
 }
 
+test "a flagged date is paired with the oldest above it, and the nearest if those tie" {
+  expect flags("a,10,900 b,20,500 c,30,100") == ["b<a", "c<a"]
+  expect flags("a,10,900 b,20,900 c,30,899") == ["c<b"]
+  expect flags("a,-1e9,1000000000 b,1e9,-1000000000") == ["b<a"]
+}
+
 test "a rejected date is left out" {
   expect flags("a,10,100 b,20,900 c,30,300", ["b"]).is_empty()
   expect flags("a,10,100 b,10,900 c,30,300", ["b"]).is_empty()
