@@ -192,6 +192,13 @@ pub fn Reversal.describe(self) -> Text {
   "{@lower.describe()} is younger than {@upper.describe()} above it"
 }
 
+// Whether `age` is within half a year of the straight line from `upper` to `lower`.
+spec fn is_on_line(age: Int, depth: Depth, upper: Date, lower: Date) -> Bool {
+  span = lower.depth.units - upper.depth.units
+  error = (age - upper.age) * span - (lower.age - upper.age) * (depth.units - upper.depth.units)
+  -span <= 2 * error <= span
+}
+
 // Interpolates between the dates above and below, to the nearest year. There's no extrapolation.
 pub fn AgeModel.age_at(self, depth: Depth) -> Int? {
   claim (result is none) == (depth < @dates[0].depth or depth > @dates[@dates.size - 1].depth)
@@ -200,6 +207,14 @@ pub fn AgeModel.age_at(self, depth: Depth) -> Int? {
   claim if result is some(age) {
     every date in @dates {
       (if date.depth <= depth { date.age <= age }) and (if date.depth >= depth { date.age >= age })
+    }
+  }
+
+  claim if result is some(age) {
+    every i in 1..@dates.size {
+      if @dates[i - 1].depth < depth < @dates[i].depth {
+        is_on_line(age, depth, @dates[i - 1], @dates[i])
+      }
     }
   }
 
