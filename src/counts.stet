@@ -75,4 +75,11 @@ pub fn parse(text: Str) -> Core {
 }
 
 // Lists the groups in the order that the file first names them.
-pub fn Core.groups(self) -> List<Text> { Set.of(@taxa.map(taxon => taxon.group)).keys() }
+pub fn Core.groups(self) -> List<Text> {
+  claim every taxon in @taxa { result.has(taxon.group) }
+  claim every group in result {
+    any taxon in @taxa { taxon.group == group }
+  }
+
+  Set.of(@taxa.map(taxon => taxon.group)).keys()
+}

@@ -12,6 +12,24 @@ pub data Percentages { taxa: List<Taxon>, chosen_groups: List<Text>, spectra: Li
 
 // Finds the groups that the lab named, and returns them as the counts file spells and orders them.
 pub fn choose_groups(core: Core, names: [Text]) -> List<Text> {
+  claim fails == any name in names {
+    every taxon in core.taxa { unicode.name_key(taxon.group) != unicode.name_key(name) }
+  }
+
+  // A taxon's group is chosen if the lab named it, and not otherwise.
+  claim if succeeds {
+    every taxon in core.taxa {
+      result.has(taxon.group)
+        == any name in names { unicode.name_key(taxon.group) == unicode.name_key(name) }
+    }
+  }
+
+  claim if succeeds {
+    every group in result {
+      any taxon in core.taxa { taxon.group == group }
+    }
+  }
+
   groups = core.groups()
   for name in names {
     if not groups.any(group => is_same_name(group, name)) {
@@ -111,6 +129,10 @@ pub fn Percentages.new(core: Core, chosen_groups: [Text]) -> Percentages {
   claim fails
     == any sample in core.samples { chosen_total(core.taxa, chosen_groups, sample.counts) < 100 }
   claim if succeeds {
+    result.taxa == core.taxa and result.chosen_groups == chosen_groups
+  }
+
+  claim if succeeds {
     result.spectra.size == core.samples.size and every i, sample in core.samples {
       is_spectrum_of(result.spectra[i], core.taxa, chosen_groups, sample)
     }
@@ -122,5 +144,10 @@ pub fn Percentages.new(core: Core, chosen_groups: [Text]) -> Percentages {
 
 // Returns positions in `taxa`.
 pub fn Percentages.taxa_in_base(self) -> List<Int> {
+  claim every i in result { 0 <= i < @taxa.size }
+  claim every i, taxon in @taxa {
+    result.count_of(i) == if @chosen_groups.has(taxon.group) { 1 } else { 0 }
+  }
+
   List.filled_by(@taxa.size, i => i).filter(i => @chosen_groups.has(@taxa[i].group))
 }

@@ -34,3 +34,10 @@ test "the chosen taxa add up to 100%" (pine: Count, grass: Count, cattail: Count
 }
 
 expect percent_of(1_000_000_000, 1) == 100_000_000_000
+
+test "a group is chosen however its rows spell it, and never by part of its name" {
+  core = counts.parse("taxon,group,1,2\na,Bäume,1,1\nb,Bäume 2,10,10\nc,BÄUME,2,3\nd,Baume,20,20")
+  percentages = Percentages(core, choose_groups(core, ["bäume"]))
+  expect percentages.taxa_in_base() == [0, 2]
+  expect percentages.spectra.map(spectrum => spectrum.base) == [3, 4]
+}
