@@ -6,7 +6,7 @@
 - **What does "most similar" mean?** For now it's CONISS (Grimm 1987), the usual method for pollen,
   on the square roots of the proportions of all the plants in the base count.
 - **How many zones?** For now, the number that's furthest ahead of the broken-stick model
-  (Bennett 1996), unless the lab gives one.
+  (Bennett 1996), unless the lab gives one. Only a piece that's longer than the mean can add a zone.
 
 ## Rules that must always hold
 1. Only the plant groups that we chose enter a sample's base count, and every percentage is a count

@@ -1,6 +1,7 @@
 // Builds the merging tree by CONISS (Grimm 1987). Each sample starts as a cluster of its own, and
 // the two neighbors whose merge adds least to the sum of squares within clusters are merged, until
 // one cluster is left.
+import ./coniss { Run, chosen_roots, cost_of, is_coniss, joined, runs_after, squared_distance_of }
 import ./percentages { Percentages }
 
 // Joins the clusters at `upper` and `upper + 1`, counting those that are left from the top of the
@@ -18,15 +19,26 @@ pub fn Tree.total_cost(self) -> F64 { @merges.sum(merge => merge.cost) }
 
 type Cluster { sample_count: F64, mean: List<F64> }
 
+spec fn Cluster.run(self) -> Run { Run { sample_count: @sample_count, mean: @mean } }
+
 fn merge_cost(a: Cluster, b: Cluster) -> F64 {
+  claim identical(result, cost_of(a.run(), b.run()))
+
   var squared_distance = 0.0
-  for i, value in a.mean { squared_distance += (value - b.mean[i]).powi(2) }
+  for i, value in a.mean {
+    invariant identical(squared_distance, squared_distance_of(a.mean[..i], b.mean))
+
+    squared_distance += (value - b.mean[i]).powi(2)
+  }
+
   squared_distance * a.sample_count * b.sample_count / (a.sample_count + b.sample_count)
 }
 
 // Moving the mean by a difference leaves no rounding error when samples are identical. Such an
 // error would look like a change in vegetation in a core that has no other.
 fn Cluster.absorb(edit self, other: Cluster) {
+  claim identical(@run(), joined((old self).run(), other.run()))
+
   @sample_count += other.sample_count
   weight = other.sample_count / @sample_count
   for i, value in other.mean { @mean[i] += (value - @mean[i]) * weight }
@@ -36,6 +48,7 @@ fn Cluster.absorb(edit self, other: Cluster) {
 fn merge_neighbors(points: [List<F64>]) -> Tree {
   require not points.is_empty()
   claim result.sample_count() == points.size
+  claim is_coniss(result.merges, points)
 
   var clusters = points.map(point => Cluster { sample_count: 1.0, mean: point })
   var costs = List.filled_by(points.size - 1, i => merge_cost(clusters[i], clusters[i + 1]))
@@ -43,6 +56,13 @@ fn merge_neighbors(points: [List<F64>]) -> Tree {
   while costs.find_min_by(cost => cost) is some(upper) {
     invariant merges.size + costs.size == points.size - 1
     invariant every step, merge in merges { merge.upper < points.size - 1 - step }
+    invariant clusters.size == costs.size + 1
+    invariant identical(clusters.map(cluster => cluster.run()), runs_after(points, merges))
+    invariant every i, cost in costs {
+      identical(cost, cost_of(clusters[i].run(), clusters[i + 1].run()))
+    }
+
+    invariant is_coniss(merges, points)
 
     merges.push(Merge { upper, cost: costs.remove(upper) })
     lower = clusters.remove(upper + 1)
@@ -63,9 +83,14 @@ fn merge_neighbors(points: [List<F64>]) -> Tree {
 // from drowning out the rest.
 pub fn Tree.new(percentages: Percentages) -> Tree {
   claim result.sample_count() == percentages.spectra.size
+  claim is_coniss(result.merges, chosen_roots(percentages))
 
   taxa = percentages.taxa_in_base()
-  merge_neighbors(percentages.spectra.map(spectrum => {
+  points = percentages.spectra.map(spectrum => {
     taxa.map(taxon => (F64(spectrum.percents[taxon]) / 100.0).sqrt())
-  }))
+  })
+
+  prove every i, point in points { identical(point, chosen_roots(percentages)[i]) }
+  prove identical(points, chosen_roots(percentages))
+  merge_neighbors(points)
 }

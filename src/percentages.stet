@@ -142,12 +142,20 @@ pub fn Percentages.new(core: Core, chosen_groups: [Text]) -> Percentages {
   Percentages { taxa: core.taxa, chosen_groups, spectra }
 }
 
+pub spec fn Percentages.chosen_positions(self) -> [Int] {
+  range_list(0, @taxa.size)
+    .filter(i => @taxa.get(i) is some(taxon) and @chosen_groups.has(taxon.group))
+}
+
 // Returns positions in `taxa`.
 pub fn Percentages.taxa_in_base(self) -> List<Int> {
+  claim result == @chosen_positions()
   claim every i in result { 0 <= i < @taxa.size }
   claim every i, taxon in @taxa {
     result.count_of(i) == if @chosen_groups.has(taxon.group) { 1 } else { 0 }
   }
 
-  List.filled_by(@taxa.size, i => i).filter(i => @chosen_groups.has(@taxa[i].group))
+  positions = List.filled_by(@taxa.size, i => i)
+  prove positions == range_list(0, @taxa.size)
+  positions.filter(i => @chosen_groups.has(@taxa[i].group))
 }

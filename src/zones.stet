@@ -1,5 +1,5 @@
 // Cuts the merging tree into zones.
-import ./clustering { Tree }
+import ./clustering { Merge, Tree }
 import ./percentages { Percentages }
 
 // The samples `start..end`, counting from the top of the core.
@@ -40,17 +40,33 @@ pub proof fn each_sample_has_one_zone(zones: [Zone], sample_count: Int, sample: 
   }
 }
 
+// Follows one sample through these merges, and returns its cluster's position from the top.
+spec fn cluster_of(merges: [Merge], sample: Int) -> Int {
+  last = merges.last() else return sample
+  before = cluster_of(merges[..merges.size - 1], sample)
+  if before > last.upper { before - 1 } else { before }
+}
+
+// Whether each zone holds only samples that these merges put in the cluster at its position.
+spec fn are_clusters(zones: [Zone], merges: [Merge]) -> Bool {
+  every position, zone in zones {
+    every sample in zone.start..zone.end { cluster_of(merges, sample) == position }
+  }
+}
+
 // Returns the clusters as they were when `zone_count` of them were left, from the top down.
 pub fn cut(tree: Tree, zone_count: Int) -> List<Zone> {
   require 1 <= zone_count <= tree.sample_count()
   claim result.size == zone_count
   claim divides_core(result, tree.sample_count())
+  claim are_clusters(result, tree.merges[..tree.sample_count() - zone_count])
 
   sample_count = tree.sample_count()
   var zones = List.filled_by(sample_count, i => Zone { start: i, end: i + 1 })
   for step in 0..sample_count - zone_count {
     // The zones start as single samples, and joining two neighbors leaves no gap or overlap.
     invariant divides_core(zones, sample_count)
+    invariant are_clusters(zones, tree.merges[..step])
 
     upper = tree.merges[step].upper
     lower = zones.remove(upper + 1)
@@ -65,6 +81,8 @@ pub fn cut(tree: Tree, zone_count: Int) -> List<Zone> {
 // Stopping at the first merge that falls short would often find one zone where vegetation changes
 // and then comes back, since it takes two cuts to show that.
 pub fn broken_stick_count(tree: Tree) -> Int {
+  claim 1 <= result <= tree.sample_count()
+
   piece_count = tree.merges.size
   mean_piece = tree.total_cost() / F64(piece_count)
 
