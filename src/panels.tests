@@ -27,6 +27,16 @@ test "only a taxon that's found, and stays below the limit, is magnified" {
   expect Panel(bog(), 4, scale) == Panel { taxon: 4, silhouette: [0, 0], outline: [], width: 10 }
 }
 
+fn magnified_taxa(rare_below: RareLimit) -> List<Int> {
+  [0, 1, 2, 3, 4].filter(
+    taxon => not Panel(bog(), taxon, Scale { ..scale, rare_below }).outline.is_empty()
+  )
+}
+
+expect magnified_taxa(0).is_empty()
+expect magnified_taxa(5.0001) == [2, 3]
+expect magnified_taxa(100) == [1, 2, 3]
+
 test "groups stay together, and those outside the base count go last" {
   groups = arrange(bog(), scale)
   expect groups.map(group => "{group.name} {group.panels.map(panel => panel.taxon)}")
