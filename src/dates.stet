@@ -8,7 +8,21 @@ pub type Age = Int where -1_000_000_000 <= it <= 1_000_000_000
 pub data Date { label: Text, depth: Depth, age: Age }
 
 // `rejected` has the dates that the lab set aside. They're drawn, but give no ages.
-pub data Dating { used: List<Date>, rejected: List<Date>, outcome: Outcome }
+pub type Dating {
+  pub readonly used: List<Date>,
+  pub readonly rejected: List<Date>,
+  pub readonly outcome: Outcome,
+}
+  // The dates that are used either give the ages, or really do run backward and are flagged.
+  claim goes_down(@used) and match @outcome {
+    :in_order(model) => model.dates == @used
+    :reversed(reversals) => runs_backward(@used) and not reversals.is_empty()
+  }
+
+  // Every pair that's flagged runs backward, and no date that does so goes unflagged.
+  claim if @outcome is :reversed(reversals) {
+    are_real(reversals, @used) and are_complete(reversals, @used)
+  }
 
 pub type Outcome = in_order(AgeModel) | reversed(List<Reversal>)
 
@@ -145,19 +159,6 @@ pub fn Dating.new(dates: [Date], rejected_labels: [Text]) -> Dating {
     result.rejected == dates.filter(date => rejected_labels.has(date.label))
   }
 
-  // The dates that are left either give the ages, or really do run backward and are flagged.
-  claim if succeeds {
-    goes_down(result.used) and match result.outcome {
-      :in_order(model) => model.dates == result.used
-      :reversed(reversals) => runs_backward(result.used) and not reversals.is_empty()
-    }
-  }
-
-  // Every pair that's flagged runs backward, and no date that does so goes unflagged.
-  claim if succeeds and result.outcome is :reversed(reversals) {
-    are_real(reversals, result.used) and are_complete(reversals, result.used)
-  }
-
   for label in rejected_labels {
     if not dates.any(date => date.label == label) {
       fail Mistake { message: "there's no date \"{label}\" to reject" }
@@ -245,5 +246,8 @@ pub fn AgeModel.depth_at(self, age: Int) -> F64? {
 }
 
 pub fn Dating.age_model(self) -> AgeModel? {
+  claim (result is none) == runs_backward(@used)
+  claim if result is some(found) { found.dates == @used }
+
   if @outcome is :in_order(model) { model } else { none }
 }

@@ -78,6 +78,12 @@ fn read_dating(file: cli.File, rejected_labels: [Text]) -> Dating {
 
 // Returns the exit code for a run that goes on to make its output.
 fn flag_reversals(dating: Dating?) -> u8 {
+  claim if dating?.outcome is some(:reversed(pairs)) {
+    result == 3 and every pair in pairs { report(:reversed_dates, pair.describe()) called }
+  } else {
+    result == 0 and report never called
+  }
+
   some(:reversed(reversals)) = dating?.outcome else return 0
   for reversal in reversals { _ = report(:reversed_dates, reversal.describe()) }
   report(
@@ -97,6 +103,20 @@ fn would_overwrite_input(options: Options) -> Bool {
 }
 
 fn run(options: Options) -> u8 {
+  // Nothing is printed or saved until the files have been read without a mistake, and any reversed
+  // dates have been flagged.
+  claim never uses Stdout except [io.save_or_print]
+  claim never uses files except [io.save_or_print, io.read_text, io.is_same_file]
+  claim before io.save_or_print(_, _) { read_percentages returned _ }
+  claim before io.save_or_print(_, _) {
+    options.dates is none or any read_dating returned dating { flag_reversals(dating) returned _ }
+  }
+
+  // Reversed dates never pass as a clean run.
+  claim every read_dating returned dating {
+    if dating.outcome is :reversed(_) { fails or result != 0 }
+  }
+
   if would_overwrite_input(options) { return report(:bad_command, "--out names an input file") }
 
   percentages = read_percentages(options.counts, options.sum)
