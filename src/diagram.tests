@@ -1,7 +1,7 @@
 // These tests measure the finished SVG.
 import ./counts
 import ./dates
-import ./svg { Point }
+import ./measure { attribute, labels, plots, shapes, texts, widths }
 import ./zones { broken_stick_count, cut }
 
 const pond = """
@@ -24,27 +24,6 @@ fn draw_pond(zone_count: Int = 2, text: Str = pond, dating: Dating? = none) -> T
   percentages = Percentages(counts.parse(text), ["Trees", "Herbs"])
   tree = Tree(percentages)
   draw(percentages, tree, cut(tree, zone_count), dating, look)
-}
-
-fn elements(image: Str, class: Str) -> List<Str> {
-  image.lines().filter(line => line.contains("class='{class}'"))
-}
-
-fn attribute(element: Str, name: Str) -> Text {
-  rest = element.cut_text(" {name}='").1 else panic("the element has that attribute")
-  rest.cut('\'').0
-}
-
-fn shapes(image: Str, class: Str) -> List<List<Point>> {
-  elements(image, class).map(element => attribute(element, "points").words().map(pair => {
-    [x, y] =
-      pair.split(',').filter_map(number => number.to_float()) else panic("a point has two numbers")
-    Point { x, y }
-  }))
-}
-
-fn widths(shape: [Point]) -> List<F64> {
-  shape[1..shape.size - 1].map(point => ((point.x - shape[0].x) * 100.0).round() / 100.0)
 }
 
 test "every silhouette has the same width per percent, at its samples' depths" {
@@ -72,11 +51,44 @@ test "names are slanted and escaped" {
   expect image.contains("<title>Pond &amp; bog</title>")
 }
 
-fn labels(image: Str, class: Str) -> List<Text> {
-  elements(image, class).map(element => {
-    rest = element.cut('>').1 else panic("a text element has content")
-    copy rest.cut('<').0
-  })
+test "each name stands over its own silhouette, though the groups reorder them" {
+  expect plots(draw_pond()).map(plot => "{plot.name} {plot.silhouette} {plot.outline}") == [
+    "Pinus [180, 156, 40, 18] []",
+    "Tilia [0, 4, 0, 2] [0, 40, 0, 20]",
+    "Poaceae &lt;40 µm [20, 40, 160, 180] []",
+    "Typha [0, 300, 0, 12] []",
+  ]
+}
+
+test "each group's bar and name are under its own taxa, and a star marks those outside the base" {
+  image = draw_pond()
+  bars = shapes(image, "group-bar")
+  expect bars.map(
+    bar => plots(image)
+      .filter(plot => bar[0].x <= plot.left and plot.right <= bar[1].x)
+      .map(plot => plot.name)
+      .join(", ")
+  ) == ["Pinus, Tilia", "Poaceae &lt;40 µm", "Typha"]
+
+  names = texts(image, "group middle")
+  expect names.map(name => name.words) == ["Trees", "Herbs", "Aquatics *"]
+  for i, name in names { expect bars[i][0].x < name.x < bars[i][1].x }
+  expect labels(image, "caption") == [
+    "Percentages of the base count: Trees + Herbs. All silhouettes have the same scale.",
+    "* Not part of the base count.",
+    "Pale outlines are magnified ×10, for taxa that stay below 5%.",
+  ]
+}
+
+test "a zone line crosses every silhouette, and each zone's name is in its middle" {
+  image = draw_pond(3)
+  for line in shapes(image, "zone-line") {
+    expect line[0].y == line[1].y
+    expect plots(image).all(plot => line[0].x <= plot.left and plot.right <= line[1].x)
+  }
+
+  expect texts(image, "zone").map(name => "{name.words.cut(' ').0}@{name.level()}")
+    == ["1@350", "2@125", "3@25"]
 }
 
 test "zone lines lie halfway between samples" {
@@ -107,9 +119,7 @@ fn draw_dated_pond(rows: Str, rejected: [Text] = []) -> Text {
 
 // Gives each label with the level that it's centered on.
 fn age_ticks(image: Str) -> Text {
-  ages = labels(image, "age")
-  baselines = elements(image, "age").filter_map(element => attribute(element, "y").to_float())
-  List.filled_by(ages.size, i => "{ages[i]}@{baselines[i] - 3.5}").join(" ")
+  texts(image, "age").map(age => "{age.words}@{age.level()}").join(" ")
 }
 
 test "age ticks follow the rate of sedimentation, and stop where the dates do" {

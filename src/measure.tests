@@ -1,0 +1,81 @@
+// Measures a finished SVG. Like a reader, it matches things up by where they stand on the page, and
+// not by their order in the file.
+import ./svg { Point }
+
+pub fn number_in(text: Str) -> F64 { text.to_float() else panic("it's a number") }
+
+fn elements(image: Str, class: Str) -> List<Str> {
+  image.lines().filter(line => line.contains("class='{class}'"))
+}
+
+pub fn attribute(element: Str, name: Str) -> Text {
+  rest = element.cut_text(" {name}='").1 else panic("the element has that attribute")
+  rest.cut('\'').0
+}
+
+pub fn shapes(image: Str, class: Str) -> List<List<Point>> {
+  elements(image, class).map(element => attribute(element, "points").words().map(pair => {
+    [x, y] =
+      pair.split(',').filter_map(number => number.to_float()) else panic("a point has two numbers")
+    Point { x, y }
+  }))
+}
+
+// The SVG's numbers have two places, and so do the distances between them.
+fn hundredths(distance: F64) -> F64 { (distance * 100.0).round() / 100.0 }
+
+pub fn widths(shape: [Point]) -> List<F64> {
+  shape[1..shape.size - 1].map(point => hundredths(point.x - shape[0].x))
+}
+
+pub fn labels(image: Str, class: Str) -> List<Text> {
+  elements(image, class).map(element => {
+    rest = element.cut('>').1 else panic("a text element has content")
+    copy rest.cut('<').0
+  })
+}
+
+pub data Writing { words: Text, x: F64, y: F64 }
+
+// The level that a label is centered on, which is above its baseline.
+pub fn Writing.level(self) -> F64 { hundredths(@y - 3.5) }
+
+pub fn texts(image: Str, class: Str) -> List<Writing> {
+  elements(image, class).map(element => Writing {
+    words: labels(element, class)[0],
+    x: number_in(attribute(element, "x")),
+    y: number_in(attribute(element, "y")),
+  })
+}
+
+fn headings(image: Str) -> List<Writing> {
+  elements(image, "heading").map(element => {
+    transform = attribute(element, "transform")
+    [x, y] = transform.trim_prefix("translate(").cut(')').0.words().map(word => number_in(word))
+      else panic("a heading is moved to its foot")
+    Writing { words: labels(element, "heading")[0], x, y }
+  })
+}
+
+// One taxon's part of the diagram. Its axis runs from `left` to `right`, and its shapes are widths.
+pub data Plot { name: Text, left: F64, right: F64, silhouette: List<F64>, outline: List<F64> }
+
+pub fn plots(image: Str) -> List<Plot> {
+  names = headings(image)
+  outlines = shapes(image, "outline")
+  lines = shapes(image, "axis")
+  shapes(image, "silhouette").map(shape => {
+    (top, foot) = (shape[0], shape[shape.size - 1])
+    [name] = names.filter(heading => top.x <= heading.x < top.x + 12.0 and heading.y < top.y)
+      else panic("one name stands over each silhouette")
+    [axis] = lines.filter(line => line[0] == foot and line[1].y == foot.y)
+      else panic("one axis runs under each silhouette")
+    Plot {
+      name: name.words,
+      left: foot.x,
+      right: axis[1].x,
+      silhouette: widths(shape),
+      outline: outlines.filter(outline => outline[0] == top).flat_map(outline => widths(outline)),
+    }
+  })
+}
