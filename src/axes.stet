@@ -1,4 +1,5 @@
 // Draws the scales down the left of the diagram.
+import ./counts { Centimeters, depth_text }
 import ./dates { AgeModel }
 import ./figure { Figure, Label, tick_length, ticks, uncrowded, width_of }
 import ./svg
@@ -17,10 +18,17 @@ fn draw_axis(edit figure: Figure, heading: Str, top: F64, bottom: F64, labels: [
 }
 
 pub fn draw_depths(edit figure: Figure) {
-  (top, bottom) = (F64(figure.top_depth), F64(figure.bottom_depth))
-  least_step = (bottom - top) * tick_spacing / figure.height
-  labels = ticks(top, bottom, least_step)
-    .map(tick => Label { y: figure.y(tick.value), words: tick.label, class: "depth" })
+  // Ticks are chosen in whole thousandths of a centimeter, which a float holds exactly.
+  (top, bottom) = (F64(figure.top_depth.units), F64(figure.bottom_depth.units))
+
+  // A reader needs two numbers. Rounding makes a step up to 2.5 times as long, so a fifth of the
+  // axis gives them.
+  spacing = min(tick_spacing, figure.height / 5.0)
+  labels = ticks(top, bottom, max(1.0, (bottom - top) * spacing / figure.height)).map(tick => {
+    depth = Centimeters.units(tick.value.to_int() else panic("a tick is near the core's depths"))
+    Label { y: figure.y(F64(depth)), words: depth_text(depth), class: "depth" }
+  })
+
   draw_axis(edit figure, "Depth (cm)", 0.0, figure.height, labels)
 }
 

@@ -1,7 +1,10 @@
 // These tests measure the finished SVG.
 import ./counts
 import ./dates
-import ./measure { attribute, labels, plots, shapes, texts, widths }
+import ./measure {
+  attribute, bottom_marks, is_drawn_as, labels, marks_text, number_in, plots, shapes, side_marks,
+  texts, widths,
+}
 import ./zones { broken_stick_count, cut }
 
 const pond = """
@@ -80,6 +83,24 @@ test "each group's bar and name are under its own taxa, and a star marks those o
   ]
 }
 
+test "each percent axis is numbered from its own silhouette's baseline" {
+  image = draw_pond()
+  expect plots(image).map(plot => marks_text(bottom_marks(image, plot.left, plot.right)))
+    == [9, 2, 9, 15].map(
+      tens => List.filled_by(tens, i => "{10 * (i + 1)}@{20 * (i + 1)}").join(" ")
+    )
+}
+
+fn depth_ticks(top: Str, bottom: Str) -> Text {
+  marks_text(side_marks(draw_pond(1, "taxon,group,{top},{bottom}\nPinus,Trees,1,1"), "depth"))
+}
+
+test depth_ticks {
+  "0", "50"       => "0@0 5@50 10@100 15@150 20@200 25@250 30@300 35@350 40@400 45@450 50@500"
+  "103", "143"    => "105@25 110@87.5 115@150 120@212.5 125@275 130@337.5 135@400 140@462.5"
+  "-0.15", "0.25" => "-0.15@0 -0.1@62.5 -0.05@125 0@187.5 0.05@250 0.1@312.5 0.15@375 0.2@437.5 0.25@500"
+}
+
 test "a zone line crosses every silhouette, and each zone's name is in its middle" {
   image = draw_pond(3)
   for line in shapes(image, "zone-line") {
@@ -107,6 +128,17 @@ test "the tree joins each pair of samples, and then the two pairs" {
   expect (branches[2][0].x, branches[2][3].x) == (branches[1][1].x, branches[0][1].x)
 }
 
+test "each merge can be read off the tree's axis as the sum of squares so far" {
+  // The square roots are (0.6, 0.8), (0.8, 0.6) and (0, 1), so the sums are 0.04 and then 1.28 / 3.
+  image = draw_pond(1, "taxon,group,1,2,3\nPinus,Trees,36,64,0\nPoaceae,Herbs,64,36,7")
+  [first, last] = shapes(image, "branch") else panic("three samples have two merges")
+  left = first[0].x
+  expect (widths(first), widths(last)) == ([18.75, 18.75], [181.25, 181.25])
+  marks = bottom_marks(image, left, last[1].x)
+  expect marks.map(mark => mark.label) == ["0", "0.1", "0.2", "0.3", "0.4"]
+  for i, mark in marks { expect is_drawn_as(mark.at, 46.875 * F64(i), last[1].x) }
+}
+
 test "identical samples have a flat tree" {
   [branch] =
     shapes(draw_pond(1, "taxon,group,1,2\nPinus,Trees,5,9"), "branch") else panic("one merge")
@@ -117,10 +149,7 @@ fn draw_dated_pond(rows: Str, rejected: [Text] = []) -> Text {
   draw_pond(dating: Dating(dates.parse("label,depth,age\n{rows.replace(" ", "\n")}"), rejected))
 }
 
-// Gives each label with the level that it's centered on.
-fn age_ticks(image: Str) -> Text {
-  texts(image, "age").map(age => "{age.words}@{age.level()}").join(" ")
-}
+fn age_ticks(image: Str) -> Text { marks_text(side_marks(image, "age")) }
 
 test "age ticks follow the rate of sedimentation, and stop where the dates do" {
   image = draw_dated_pond("a,10,1000 b,20,2000 x,22,50 c,25,3000", ["x"])
@@ -148,6 +177,20 @@ test "reversed dates are marked, and there's no age axis" {
 
 data Level { depth: counts.Depth, pine: counts.Count, cattail: counts.Count }
 
+fn percentages_of(take levels: List<Level>) -> Percentages? {
+  levels.sort_by(level => level.depth)
+  levels.dedup_by(level => level.depth)
+  if levels.size < 2 { return none }  // Such a core is refused when it's read.
+
+  core = counts.parse("""
+    taxon,group,{levels.map(level => "{level.depth}").join(",")}
+    Pinus,Trees,{levels.map(level => "{level.pine}").join(",")}
+    Typha,Aquatics,{levels.map(level => "{level.cattail}").join(",")}
+    Tilia,Trees{",1".repeat(levels.size)}
+    """)
+  Percentages(core, ["Trees"])
+}
+
 test "any core can be drawn, with any dates and any look" (
   first: Level,
   rest: List<Level>,
@@ -156,18 +199,7 @@ test "any core can be drawn, with any dates and any look" (
   is_in_order: Bool,
   any_look: Look,
 ) {
-  var levels = rest + [first]
-  levels.sort_by(level => level.depth)
-  levels.dedup_by(level => level.depth)
-  if levels.size < 2 { return }  // Such a core is refused when it's read.
-
-  core = counts.parse("""
-    taxon,group,{levels.map(level => "{level.depth}").join(",")}
-    Pinus,Trees,{levels.map(level => "{level.pine}").join(",")}
-    Typha,Aquatics,{levels.map(level => "{level.cattail}").join(",")}
-    Tilia,Trees{",1".repeat(levels.size)}
-    """)
-  percentages = Percentages(core, ["Trees"])
+  percentages = percentages_of(rest + [first]) else return
   tree = Tree(percentages)
 
   depths = Set.of(dated_depths).keys().sorted()
@@ -190,4 +222,82 @@ test "any core can be drawn, with any dates and any look" (
       expect shape.all(point => left < point.x < left + width and top < point.y < top + height)
     }
   }
+}
+
+fn draw_undated(percentages: Percentages, any_look: Look) -> Text {
+  tree = Tree(percentages)
+  draw(percentages, tree, cut(tree, 1), none, any_look)
+}
+
+test "at any scale, the silhouettes, outlines and percent axes all keep to it" (
+  levels: [Level; 3],
+  scale: Scale,
+) {
+  percentages = percentages_of(levels) else return
+  image = draw_undated(percentages, Look { ..look, scale })
+  per_percent = F64(scale.pixels_per_percent)
+  drawn = plots(image)
+  expect drawn.map(plot => plot.name) == ["Pinus", "Tilia", "Typha"]
+  for i in 1..drawn.size { expect drawn[i - 1].right < drawn[i].left }
+
+  for position, taxon in [0, 2, 1] {
+    plot = drawn[position]
+    percents = percentages.spectra.map(spectrum => spectrum.percents[taxon])
+    is_rare =
+      percents.any(percent => percent > 0) and percents.all(percent => percent < scale.rare_below)
+    expect plot.outline.is_empty() == not is_rare
+    for i, percent in percents {
+      width = F64(percent) * per_percent
+      expect is_drawn_as(plot.silhouette[i], width, plot.right)
+      if is_rare {
+        expect is_drawn_as(plot.outline[i], width * F64(scale.magnification), plot.right)
+      }
+    }
+
+    expect (plot.silhouette + plot.outline).all(width => width <= plot.width())
+    for mark in bottom_marks(image, plot.left, plot.right) {
+      expect is_drawn_as(mark.at, number_in(mark.label) * per_percent, plot.right)
+    }
+  }
+}
+
+// Expects that a reader who interpolates between the depth axis's numbers finds each sample's
+// depth.
+fn expect_readable_depths(percentages: Percentages, height: Height) {
+  image = draw_undated(percentages, Look { ..look, height })
+  depths = percentages.spectra.map(spectrum => spectrum.depth)
+  shape = shapes(image, "silhouette")[0]
+  expect (shape[0].y, shape[shape.size - 1].y) == (0.0, F64(height))
+
+  marks = side_marks(image, "depth")
+  expect marks.size >= 2
+  var places = List<(counts.Centimeters, F64)>()
+  for i, depth in depths { places.push((depth, shape[i + 1].y)) }
+  for mark in marks {
+    depth = counts.Centimeters.read(mark.label) else panic("each number on the axis is a depth")
+    places.push((depth, mark.at))
+  }
+
+  // A float holds the greatest depths to better than a millionth of a centimeter.
+  per_centimeter = F64(height) / F64(depths[depths.size - 1] - depths[0])
+  for (depth, y) in places {
+    expect (y - F64(depth - depths[0]) * per_centimeter).abs() <= 0.0051 + 1e-6 * per_centimeter
+  }
+}
+
+test "at any height, each sample's depth can be read off the depth axis" (
+  levels: [Level; 3],
+  height: Height,
+) {
+  if percentages_of(levels) is some(percentages) { expect_readable_depths(percentages, height) }
+}
+
+test "a short depth axis has two numbers, and a very fine one has only real depths" {
+  (depths, height) = each(
+    ("11,79", 100),
+    ("866277624.984,866277624.988", 500),
+    ("999999999.998,999999999.999", 1_000_000),
+  )
+  core = counts.parse("taxon,group,{depths}\nPinus,Trees,1,1")
+  expect_readable_depths(Percentages(core, ["Trees"]), height)
 }

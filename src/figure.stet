@@ -36,8 +36,9 @@ pub fn Figure.new(top: Depth, bottom: Depth, height: Int) -> Figure {
   Figure { top_depth: top, bottom_depth: bottom, height: F64(height) }
 }
 
+// Both differences are rounded alike, so that the last sample is at exactly the full height.
 pub fn Figure.y(self, depth: F64) -> F64 {
-  (depth - F64(@top_depth)) / F64(@bottom_depth - @top_depth) * @height
+  (depth - F64(@top_depth)) / (F64(@bottom_depth) - F64(@top_depth)) * @height
 }
 
 // Makes room for a column, and returns its left edge.

@@ -60,6 +60,8 @@ fn headings(image: Str) -> List<Writing> {
 // One taxon's part of the diagram. Its axis runs from `left` to `right`, and its shapes are widths.
 pub data Plot { name: Text, left: F64, right: F64, silhouette: List<F64>, outline: List<F64> }
 
+pub fn Plot.width(self) -> F64 { hundredths(@right - @left) }
+
 pub fn plots(image: Str) -> List<Plot> {
   names = headings(image)
   outlines = shapes(image, "outline")
@@ -78,4 +80,40 @@ pub fn plots(image: Str) -> List<Plot> {
       outline: outlines.filter(outline => outline[0] == top).flat_map(outline => widths(outline)),
     }
   })
+}
+
+// A number on an axis, and where its tick mark is.
+pub data Mark { label: Text, at: F64 }
+
+pub fn marks_text(marks: [Mark]) -> Text { marks.map(mark => "{mark.label}@{mark.at}").join(" ") }
+
+// Reads the depth axis or the age axis. Each number needs a tick mark just to its right.
+pub fn side_marks(image: Str, class: Str) -> List<Mark> {
+  numbers = texts(image, class).sorted_by(number => number.y)
+  first = numbers.first() else return []
+  levels = shapes(image, "axis")
+    .filter(line => line[0].y == line[1].y and first.x < line[0].x < line[1].x < first.x + 10.0)
+    .map(line => line[0].y)
+    .sorted_by(y => y)
+
+  expect levels.size == numbers.size
+  List.filled_by(numbers.size, i => {
+    expect (numbers[i].level() - levels[i]).abs() < 0.015
+    Mark { label: numbers[i].words, at: levels[i] }
+  })
+}
+
+// Reads an axis along the bottom, measuring from its left end. Each number needs a tick mark just
+// above it.
+pub fn bottom_marks(image: Str, left: F64, right: F64) -> List<Mark> {
+  feet = shapes(image, "axis").filter(line => line[0].x == line[1].x).map(line => line[1])
+  texts(image, "small middle").filter(number => left <= number.x <= right).map(number => {
+    expect feet.any(foot => foot.x == number.x and foot.y < number.y < foot.y + 12.0)
+    Mark { label: number.words, at: hundredths(number.x - left) }
+  })
+}
+
+// Each end of a distance is rounded to a hundredth of a pixel, and a float has about 16 digits.
+pub fn is_drawn_as(distance: F64, expected: F64, far_end: F64) -> Bool {
+  (distance - expected).abs() <= 0.0101 + far_end * 1e-15
 }
