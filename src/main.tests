@@ -1,5 +1,6 @@
 // These tests run the real main on a simulated machine.
 import server/scenarios { CommandResult, read_file, run_command, write_file }
+import ./measure { bottom_marks, labels, marks_text, plots, shapes, side_marks }
 
 const pond = """
   taxon,group,10,20,30,40
@@ -61,6 +62,84 @@ test "zones are listed from the top, and numbered from the bottom" with scenario
   })
 }
 
+// Typha reaches 4%, and Poaceae exactly 5%.
+const fen = """
+  taxon,group,0,100
+  Typha,Aquatics,8,1
+  Pinus,Trees,190,98
+  Poaceae,Herbs,10,2
+  """
+
+fn draw_fen(options: Str) -> Text {
+  write_file("fen.csv", fen)
+  ended = run_command("fen.csv -s Trees -s Herbs {options}")
+  expect (ended.exit_code, ended.stderr) == (0, "")
+  ended.stdout
+}
+
+// Gives each taxon's silhouette, and then its outline.
+fn fen_widths(options: Str) -> Text {
+  plots(draw_fen(options)).map(plot => "{plot.name} {plot.silhouette} {plot.outline}").join(", ")
+}
+
+test "--scale sets the width of every shape, and the percent axes follow it" with scenarios {
+  with_pond(() => {
+    expect fen_widths("") == "Pinus [190, 196] [], Poaceae [10, 4] [], Typha [8, 2] [40, 10]"
+    expect fen_widths("--scale 0.5")
+      == "Pinus [47.5, 49] [], Poaceae [2.5, 1] [], Typha [2, 0.5] [10, 2.5]"
+    expect fen_widths("--scale 100")
+      == "Pinus [9500, 9800] [], Poaceae [500, 200] [], Typha [400, 100] [2000, 500]"
+
+    image = draw_fen("--scale 0.5")
+    pine = plots(image)[0]
+    expect marks_text(bottom_marks(image, pine.left, pine.right)) == "50@25 100@50"
+  })
+}
+
+test "--rare and --magnify set the outlines, and the caption says so" with scenarios {
+  with_pond(() => {
+    expect fen_widths("--rare 4") == "Pinus [190, 196] [], Poaceae [10, 4] [], Typha [8, 2] []"
+    expect not draw_fen("--rare 4").contains("magnified")
+
+    options = "--rare 5.5 --magnify 3"
+    expect fen_widths(options)
+      == "Pinus [190, 196] [], Poaceae [10, 4] [30, 12], Typha [8, 2] [24, 6]"
+    expect labels(draw_fen(options), "caption").last()
+      == "Pale outlines are magnified ×3, for taxa that stay below 5.5%."
+  })
+}
+
+test "--height stretches the silhouettes, the zones and the depth axis together" with scenarios {
+  (options, height) = each(("", 600.0), ("--height 100", 100.0), ("--height 2500", 2500.0))
+  with_pond(() => {
+    image = draw_fen("-z 2 {options}")
+    expect shapes(image, "silhouette").map(shape => shape[2].y) == [height; 3]
+    expect shapes(image, "zone-line").map(line => line[0].y) == [height / 2.0]
+    expect marks_text(side_marks(image, "depth")).ends_with(" 100@{height}")
+    expect fen_widths(options) == fen_widths("")
+  })
+}
+
+test "a size that's out of range is refused, and never rounded" with scenarios {
+  option = each(
+    "--scale 0",
+    "--scale 0.25",
+    "--scale 100.1",
+    "--magnify 1",
+    "--magnify 2.5",
+    "--magnify 101",
+    "--rare -1",
+    "--rare 100.1",
+    "--height 99",
+    "--height 1000001",
+  )
+  with_pond(() => {
+    ended = run_command("{pond_command} {option}")
+    expect (ended.exit_code, ended.stdout) == (2, "")
+    expect ended.stderr.lines()[0].contains(option.cut(' ').0)
+  })
+}
+
 const reversal_warning = """
   pollen: C (age 3500 at 35 cm) is younger than B (age 5000 at 20 cm) above it
   pollen: the dates run backward, so no ages are given. Leave one out with --reject LABEL
@@ -85,6 +164,29 @@ test "the diagram has an age axis only once the dates are in order" with scenari
     mended = run_command("{pond_command} -d dates.csv --reject B --age-unit varves")
     expect (mended.exit_code, mended.stderr) == (0, "")
     expect mended.stdout.contains("Age (varves)")
+  })
+}
+
+test "every reversal is named, on standard error and in the diagram" with scenarios {
+  // E is below the last sample, so it has no marker.
+  pairs = [
+    "B (age 899 at 20 cm) is younger than A (age 900 at 10 cm) above it",
+    "E (age 950 at 99 cm) is younger than D (age 2000 at 40 cm) above it",
+  ]
+  with_pond(() => {
+    write_file("dates.csv", "label,depth,age\nE,99,950\nC,30,1000\nA,10,900\nD,40,2000\nB,20,899")
+    ended = run_command("{pond_command} -d dates.csv")
+    expect ended.exit_code == 3
+    expect ended.stderr.starts_with("pollen: {pairs[0]}\npollen: {pairs[1]}\npollen: the dates")
+    expect labels(ended.stdout, "warning")[1..] == pairs.map(pair => "{pair}.")
+    expect shapes(ended.stdout, "flagged-marker").map(marker => marker[0].y).sorted_by(y => y)
+      == [0.0, 200.0, 600.0]
+    expect shapes(ended.stdout, "accepted-marker").map(marker => marker[0].y) == [400.0]
+    expect labels(ended.stdout, "age").is_empty()
+
+    // Mending one of them isn't enough.
+    expect run_command("{pond_command} -d dates.csv --reject B").exit_code == 3
+    expect run_command("{pond_command} -d dates.csv --reject B --reject E").exit_code == 0
   })
 }
 
