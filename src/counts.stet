@@ -28,16 +28,34 @@ pub fn parse_depth(row: Row, cell: Str) -> Depth {
   fail row.mistake("\"{cell}\" isn't a depth: expected up to a billion cm, to at most 3 places")
 }
 
+spec fn is_count_in(count: Count, cell: Str) -> Bool {
+  if cell.is_empty() { count == 0 } else { Grains.read(cell) == count }
+}
+
 fn parse_count(row: Row, cell: Str) -> Count {
+  claim if succeeds { is_count_in(result, cell) }
+
   if cell.is_empty() { return 0 }
   if Grains.read(cell) is some(number) and Count.of(number) is some(count) { return count }
   fail row.mistake("\"{cell}\" isn't a count: expected 0 to a billion, to at most 2 places")
 }
 
+spec fn is_taxon_of(taxon: Taxon, row: Row) -> Bool {
+  row.cells.size >= 2
+    and taxon.name == row.cells[0]
+    and unicode.name_key(taxon.group) == unicode.name_key(row.cells[1])
+}
+
 // Each group keeps its first spelling, so that later code can compare groups with ==.
 fn parse_taxa(rows: [Row]) -> List<Taxon> {
+  claim if succeeds {
+    result.size == rows.size and every i, row in rows { is_taxon_of(result[i], row) }
+  }
+
   var taxa = List<Taxon>(), names = Set<Text>(), spellings = Map<Text, Text>()
   for row in rows {
+    invariant every key, spelling in spellings { unicode.name_key(spelling) == key }
+
     (name, group) = (row.cells[0], row.cells[1])
     if name.is_empty() { fail row.mistake("the taxon has no name") }
     if group.is_empty() { fail row.mistake("{name} has no group") }
@@ -48,7 +66,40 @@ fn parse_taxa(rows: [Row]) -> List<Taxon> {
   taxa
 }
 
+// Whether a sample has exactly the depth and the counts that are written in one column.
+spec fn is_column(sample: Sample, header: Row, rows: [Row], column: Int) -> Bool {
+  opaque
+  header.cells.get(column) is some(heading)
+    and Centimeters.read(heading) == sample.depth
+    and sample.counts.size == rows.size
+    and every i, row in rows {
+      row.cells.get(column) is some(cell) and is_count_in(sample.counts[i], cell)
+    }
+}
+
+fn parse_sample(header: Row, rows: [Row], column: Int) -> Sample {
+  require 0 <= column < header.cells.size, every row in rows { column < row.cells.size }
+  claim if succeeds { is_column(result, header, rows, column) }
+
+  depth = parse_depth(header, header.cells[column])
+  Sample { depth, counts: rows.map(row => parse_count(row, row.cells[column])) }
+}
+
 pub fn parse(text: Str) -> Core {
+  // Sorting parts no count from its taxon or its depth, and no row or column is skipped.
+  claim if succeeds and sheet.parse(text) returns source {
+    result.taxa.size == source.rows.size
+      and every i, row in source.rows { is_taxon_of(result.taxa[i], row) }
+  }
+
+  claim if succeeds and sheet.parse(text) returns source {
+    result.samples.size == source.header.cells.size - 2 and every sample in result.samples {
+      any column in 2..source.header.cells.size {
+        is_column(sample, source.header, source.rows, column)
+      }
+    }
+  }
+
   sheet.Sheet { header, rows } = sheet.parse(text)
   if not header.starts_with(["taxon", "group"]) {
     fail header.mistake("expected the columns taxon and group, and then one for each depth")
@@ -59,11 +110,17 @@ pub fn parse(text: Str) -> Core {
 
   var samples = List<Sample>()
   for column in label_columns..header.cells.size {
-    depth = parse_depth(header, header.cells[column])
-    samples.push(Sample { depth, counts: rows.map(row => parse_count(row, row.cells[column])) })
+    invariant samples.size == column - label_columns
+    invariant every i, sample in samples { is_column(sample, header, rows, i + label_columns) }
+
+    samples.push(parse_sample(header, rows, column))
   }
 
   if samples.size < 2 { fail header.mistake("a core needs at least two depths") }
+  prove every sample in samples {
+    any column in 2..header.cells.size { is_column(sample, header, rows, column) }
+  }
+
   samples.sort_by(sample => sample.depth)
   for i in 1..samples.size {
     if samples[i - 1].depth == samples[i].depth {

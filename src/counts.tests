@@ -6,6 +6,30 @@ test "depths are sorted with their counts, and a blank count is zero" {
     == [Sample { depth: 0.125, counts: [1, 4, 0] }, Sample { depth: 20, counts: [7.5, 0, 2] }]
 }
 
+data Column { depth: Depth, pine: Count, grass: Count }
+
+test "any sound file is read back exactly, and is refused only for its depths" (
+  columns: List<Column>,
+) {
+  separator = each(",", ";", "\t")
+  text = """
+    taxon|group{columns.map(column => "|{column.depth}").join("")}
+    "Pinus, cf. P. mugo; broken"|Trees{columns.map(column => "|{column.pine}").join("")}
+    Poaceae|Herbs{columns.map(column => "|{column.grass}").join("")}
+    """.replace("|", separator)
+
+  if columns.size < 2 or Set.of(columns.map(column => column.depth)).size < columns.size {
+    expect parse(text) fails Mistake { line: 1, .. }
+    return
+  }
+
+  core = parse(text)
+  expect core.taxa.map(taxon => taxon.name) == ["Pinus, cf. P. mugo; broken", "Poaceae"]
+  expect core.samples == columns
+    .sorted_by(column => column.depth)
+    .map(column => Sample { depth: column.depth, counts: [column.pine, column.grass] })
+}
+
 // A spreadsheet may write a number with an exponent.
 expect parse("taxon,group,1,2\nPinus,Trees,1e3,1").samples[0].counts == [1000]
 
@@ -18,6 +42,11 @@ test "a bad count is refused, and never rounded" {
   cell = each("-1", "x", "1e-3", "0.125", "1000000000.01", "99999999999999999999")
   expect complaint("taxon,group,1,2\nPinus,Trees,1,{cell}")
     == "2: \"{cell}\" isn't a count: expected 0 to a billion, to at most 2 places"
+}
+
+test "a decimal comma is refused, and never read as two counts" {
+  expect complaint("taxon;group;1;2\nPinus;Trees;7,5;1").starts_with("2: \"7,5\" isn't a count")
+  expect complaint("taxon,group,1,2\nPinus,Trees,7,5,1") == "2: expected 4 cells, but found 5"
 }
 
 test "a bad depth is refused" {

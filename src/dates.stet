@@ -111,6 +111,16 @@ fn parse_age(row: Row, cell: Str) -> Age {
 
 // Columns after the first three are ignored.
 pub fn parse(text: Str) -> List<Date> {
+  // Each row gives one date, with exactly the numbers that are written there.
+  claim if succeeds and sheet.parse(text) returns source {
+    result.size == source.rows.size and every i, row in source.rows {
+      row.cells.size >= 3
+        and result[i].label == row.cells[0]
+        and counts.Centimeters.read(row.cells[1]) == result[i].depth
+        and row.cells[2].to_int() == result[i].age
+    }
+  }
+
   sheet.Sheet { header, rows } = sheet.parse(text)
   if not header.starts_with(["label", "depth", "age"]) {
     fail header.mistake("expected the columns label, depth and age")

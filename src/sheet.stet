@@ -16,9 +16,12 @@ pub fn Row.starts_with(self, names: [Text]) -> Bool {
   @cells.first_items(names.size).map(cell => cell.lower_ascii()) == names
 }
 
-// Every row of the result has as many cells as the header. Cells are trimmed, and rows with nothing
-// in them are left out.
+// Cells are trimmed, and rows with nothing in them are left out.
 pub fn parse(text: Str) -> Sheet {
+  claim if succeeds {
+    every row in result.rows { row.cells.size == result.header.cells.size }
+  }
+
   var reader = csv.reader(text, csv.guess_separator(text)), rows = List<Row>()
   loop {
     has_row = reader.next() catch e { fail Mistake { line: e.line, message: "{e.kind.message()}" } }
