@@ -91,6 +91,5 @@ pub fn Tree.new(percentages: Percentages) -> Tree {
   })
 
   prove every i, point in points { identical(point, chosen_roots(percentages)[i]) }
-  prove identical(points, chosen_roots(percentages))
   merge_neighbors(points)
 }

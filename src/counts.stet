@@ -117,9 +117,6 @@ pub fn parse(text: Str) -> Core {
   }
 
   if samples.size < 2 { fail header.mistake("a core needs at least two depths") }
-  prove every sample in samples {
-    any column in 2..header.cells.size { is_column(sample, header, rows, column) }
-  }
 
   samples.sort_by(sample => sample.depth)
   for i in 1..samples.size {

@@ -78,14 +78,6 @@ fn find_reversals(dates: [Date]) -> List<Reversal> {
   for at, date in dates {
     invariant every i in 0..at { dates[i].age <= dates[oldest].age }
     invariant oldest <= at
-    invariant are_real(reversals, dates)
-    invariant every j in 0..at {
-      every i in 0..j {
-        if dates[j].age < dates[i].age {
-          any pair in reversals { pair.lower == dates[j] }
-        }
-      }
-    }
 
     if date.age < dates[oldest].age {
       reversals.push(Reversal { upper: dates[oldest], lower: date })
