@@ -35,5 +35,6 @@
 - The depth axis has at least two numbers, no finer than 0.001 cm. A percent or age axis that's too
   short to reach a round number has none.
 - Labels that would overlap are left out. Flagged dates and thicker zones keep theirs.
-- Tables round percentages to 2 places, and put `'` before a name that a spreadsheet would run.
+- Tables round percentages to 2 places, with halves going up.
+- Tables put `'` before a name that a spreadsheet would run.
   A row that has such a name, or a negative number, has all its cells quoted.

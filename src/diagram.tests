@@ -54,6 +54,17 @@ test "names are slanted and escaped" {
   expect image.contains("<title>Pond &amp; bog</title>")
 }
 
+test "a long slanted name isn't cut off" {
+  image = draw_pond(1, "taxon,group,1,2\n{"n".repeat(200)},Trees,1,1")
+  [left, top, width, _] = attribute(image, "viewBox").words().map(word => number_in(word))
+    else panic("a viewBox has four numbers")
+
+  // An n is 0.556 em wide in Helvetica.
+  (length, angle) = (200.0 * 0.556 * 12.0, F64(50).to_radians())
+  expect top < -length * angle.sin()
+  expect left + width > plots(image)[0].left + length * angle.cos()
+}
+
 test "each name stands over its own silhouette, though the groups reorder them" {
   expect plots(draw_pond()).map(plot => "{plot.name} {plot.silhouette} {plot.outline}") == [
     "Pinus [180, 156, 40, 18] []",
@@ -173,6 +184,40 @@ test "reversed dates are marked, and there's no age axis" {
   expect labels(image, "accepted") == ["a: 1000"]
   expect labels(image, "warning")[1]
     == "c (age 2000 at 30 cm) is younger than b (age 3000 at 20 cm) above it."
+}
+
+test "a date that's too close to another for a label still has its marker" {
+  image = draw_dated_pond("a,10,1000 b,10.5,900")
+  expect labels(image, "flagged") == ["a: 1000"]
+  expect shapes(image, "flagged-marker").map(marker => marker[0].y) == [105.0, 100.0]
+}
+
+type NearPond = counts.Centimeters where -20 <= it <= 70
+
+test "with any dates in order, the age ticks are on the line between them" (
+  some_depths: [NearPond; 4],
+  some_ages: [dates.Age; 4],
+) {
+  depths = Set.of(some_depths).keys().sorted()
+  if depths.size < 2 { return }  // Such dates are refused.
+  ages = some_ages.sorted()
+  rows = List.filled_by(depths.size, i => "{i},{depths[i]},{ages[i]}").join(" ")
+
+  marks = side_marks(draw_dated_pond(rows), "age")
+  for i in 1..marks.size { expect marks[i].at - marks[i - 1].at > 10.0 }
+  for mark in marks {
+    age = mark.label.to_int() else panic("ages are whole years")
+    expect ages[0] <= age <= ages[depths.size - 1] and 0.0 <= mark.at <= 500.0
+
+    below = ages.count(dated => dated < age)
+    var depth = F64(depths[below])
+    if below > 0 {
+      per_year = F64(depths[below] - depths[below - 1]) / F64(ages[below] - ages[below - 1])
+      depth -= F64(ages[below] - age) * per_year
+    }
+
+    expect is_drawn_as(mark.at, 10.0 * depth, 500.0)
+  }
 }
 
 data Level { depth: counts.Depth, pine: counts.Count, cattail: counts.Count }

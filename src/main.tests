@@ -48,6 +48,14 @@ test "percentages are printed or saved" with scenarios {
   })
 }
 
+test "a table rounds a half upward" with scenarios {
+  with_pond(() => {
+    write_file("half.csv", "taxon,group,1,2\nTilia,Trees,1,1\nPinus,Trees,799,799.01")
+    expect run_command("half.csv -s Trees --make percentages").stdout.lines()[1..]
+      == ["1,,800,0.13,99.88", "2,,800.01,0.12,99.88"]
+  })
+}
+
 test "zones are listed from the top, and numbered from the bottom" with scenarios {
   header = "zone,top depth,bottom depth,top age,bottom age,samples,leading taxa"
   with_pond(() => {
@@ -59,6 +67,23 @@ test "zones are listed from the top, and numbered from the bottom" with scenario
       == CommandResult { stdout: "{header}\n1,10,40,,,4,Pinus–Poaceae\n" }
     expect run_command("{pond_command} -z 5") == refusal(2, "can't make 5 zones from 4 samples")
     expect run_command("{pond_command} -z 0").exit_code == 2
+  })
+}
+
+test "the diagram draws the zones that the table lists" with scenarios {
+  command = "{pond_command} {each("", "-z 1", "-z 3", "-z 4")}"
+  with_pond(() => {
+    rows = run_command("{command} --make zones").stdout
+    tops = rows.lines()[2..].map(row => measure.number_in(row.split(',').list()[1]))
+
+    // The core starts at 10 cm, each centimeter is 20 pixels, and a line is 5 cm above its zone.
+    lines = tops.map(depth => (depth - 15.0) * 20.0)
+    image = run_command(command).stdout
+    expect shapes(image, "zone-line").map(line => line[0].y) == lines
+
+    bands = (shapes(image, "band") + shapes(image, "pale-band")).sorted_by(band => band[0].y)
+    expect bands.map(band => band[0].y) == [0.0] + lines
+    expect bands.map(band => band[2].y) == lines + [600.0]
   })
 }
 
