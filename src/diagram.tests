@@ -55,14 +55,15 @@ test "names are slanted and escaped" {
 }
 
 test "a long slanted name isn't cut off" {
-  image = draw_pond(1, "taxon,group,1,2\n{"n".repeat(200)},Trees,1,1")
+  // It's outside the base count, or it would name the zone and widen the diagram that way.
+  image = draw_pond(1, "taxon,group,1,2\nPinus,Trees,1,1\n{"n".repeat(200)},Aquatics,1,1")
   [left, top, width, _] = attribute(image, "viewBox").words().map(word => number_in(word))
     else panic("a viewBox has four numbers")
 
   // An n is 0.556 em wide in Helvetica.
   (length, angle) = (200.0 * 0.556 * 12.0, F64(50).to_radians())
   expect top < -length * angle.sin()
-  expect left + width > plots(image)[0].left + length * angle.cos()
+  expect left + width > plots(image)[1].left + length * angle.cos()
 }
 
 test "each name stands over its own silhouette, though the groups reorder them" {
