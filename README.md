@@ -51,23 +51,38 @@ without its `--reject`.
 | 3 | Dates run backward. The output is made without ages |
 
 ## What's proved
-- A sample's base count is the total of the chosen groups, whatever the other groups hold. Each
-  percentage is its count over that base, rounded down to four places.
-- The zones are unbroken runs of samples, there are as many as were asked for, and each sample is in
-  exactly one.
-- The width worked out for every silhouette is its percentage times the scale. An outline's is that
-  times the magnification, and neither is wider than its panel.
-- If the dates that you haven't rejected run backward, a reversal is found and there's no age model
-  to take ages from. No reversal is found in dates that are in order.
-- A sample has an age only within the dated depths, and it's never younger than a date above it or
-  older than one below.
+- **Reading.** If a file is accepted, every count, depth and age is the number in its cell, and stays
+  with its own plant or label. Splitting a file into cells is only tested, and so is accepting a
+  sound one.
+- **The base count.** The groups that you name are chosen, and no others. An unknown name is
+  refused. A sample's base count is the total of the chosen groups, whatever the other groups hold.
+  Each percentage is its count over that base, rounded down to four places.
+- **The tree.** Each merge joins the neighbors that cost least to join, judged by the chosen groups'
+  plants alone, and a tie goes to the shallower pair. The cost is the formula in src/coniss.stet,
+  with its floating-point rounding. That this is the rise in the sum of squares is only tested.
+- **The zones** are the clusters that are left when the tree's last merges are undone. They're
+  unbroken runs of samples, there are as many as were asked for, and each sample is in exactly one.
+- **The panels.** Each plant has exactly one, in its own group. The width worked out for every
+  silhouette is its percentage times the one scale. A plant has an outline exactly when it rises
+  above 0% and stays below the `--rare` limit. That's its silhouette times the magnification, and
+  neither is wider than its panel. The proof stops at those widths, before they're drawn.
+- **Reversed dates.** Among the dates that you haven't rejected, every one that's younger than a date
+  above it is flagged, and every flagged pair really runs backward. Then there's no age model to take
+  ages from, and each pair is reported before any output is printed or saved. The report's wording,
+  and that it reaches standard error, are only tested.
+- **Ages.** A sample has an age exactly when it's within the dated depths. That's within half a year
+  of the straight line between the dates on either side, and never younger than a date above it or
+  older than one below. The age axis's ticks are placed by other code, which is only tested.
 
 ## What's only tested
-- That each merge joins the most similar neighbors, which is compared with the definition on
-  generated cores, and the broken-stick choice of how many zones.
-- Reading the files, matching group names, reporting mistakes and reversals, and the CSV tables.
-- The straight-line ages between dates, and all of the drawing. Tests measure the widths, zone
-  lines, tree and age ticks in the finished SVG.
+Besides what's named above:
+- That the command hands your options, and each step's result, to the next step.
+- The broken-stick choice of how many zones, which is compared with a plain version on generated
+  cores, and the zones' names.
+- The messages for mistakes, the exit codes and the CSV tables.
+- All of the drawing. Tests measure the finished SVG: the widths and the depth, percent and age ticks
+  on generated cores, scales, heights and dates, and the names, group bars, zones, tree and date
+  markers on examples.
 
 Indexes and arithmetic that aren't proved safe are checked at run time. A core of 10,000 samples
 and 300 plant types takes about 2 seconds and 320 MB.
