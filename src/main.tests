@@ -215,6 +215,19 @@ test "every reversal is named, on standard error and in the diagram" with scenar
   })
 }
 
+test "a date that's far too young is flagged with every date that it contradicts" with scenarios {
+  with_pond(() => {
+    write_file("dates.csv", "label,depth,age\nA,10,100\nB,20,2000\nC,30,3000\nD,40,400")
+    ended = run_command("{pond_command} -d dates.csv")
+    expect labels(ended.stdout, "accepted") == ["A: 100"]
+    expect labels(ended.stdout, "flagged").sorted() == ["B: 2000", "C: 3000", "D: 400"]
+    expect ended.stderr.lines()[..2] == [
+      "pollen: D (age 400 at 40 cm) is younger than C (age 3000 at 30 cm) above it",
+      "pollen: D (age 400 at 40 cm) is younger than B (age 2000 at 20 cm) above it",
+    ]
+  })
+}
+
 test "rejecting the bad date brings the ages back" with scenarios {
   command = "{pond_command} -d dates.csv --reject B"
   with_pond(() => {
