@@ -56,12 +56,14 @@ spec fn are_real(reversals: [Reversal], dates: [Date]) -> Bool {
   }
 }
 
-// Whether each date that's younger than one above it is named.
+// Whether both dates are named wherever one is younger than another above it. Either could be
+// wrong.
 spec fn are_complete(reversals: [Reversal], dates: [Date]) -> Bool {
   every date in dates {
     every other in dates {
       if date.depth > other.depth and date.age < other.age {
-        any pair in reversals { pair.lower == date }
+        (any pair in reversals { pair.lower == date })
+          and any pair in reversals { pair.upper == other or pair.lower == other }
       }
     }
   }
