@@ -1,6 +1,6 @@
 // Draws the dated layers, and then either the age axis or the reason that there's none.
 import ./axes
-import ./dates { Date, Dating, Reversal }
+import ./dates { Date, Dating, Reversal, dates_in }
 import ./figure { Figure, Label, uncrowded, width_of }
 import ./svg { Point }
 
@@ -29,7 +29,7 @@ fn date_labels(figure: Figure, dates: [Date], standing: Standing) -> List<Label>
 
 fn draw_dates(edit figure: Figure, dating: Dating, reversals: [Reversal]) {
   // Either date of a reversal could be the wrong one.
-  suspects = Set.of(reversals.map(pair => pair.upper) + reversals.map(pair => pair.lower))
+  suspects = dates_in(reversals)
   rejected = date_labels(figure, dating.rejected, :rejected)
   labels = date_labels(figure, suspects.keys(), :flagged)
     + date_labels(figure, dating.used.filter(date => not suspects.has(date)), :accepted)

@@ -69,12 +69,26 @@ spec fn are_complete(reversals: [Reversal], dates: [Date]) -> Bool {
   }
 }
 
+pub fn dates_in(reversals: [Reversal]) -> Set<Date> {
+  claim every date in result {
+    any pair in reversals { pair.upper == date or pair.lower == date }
+  }
+
+  Set.of(reversals.map(pair => pair.upper) + reversals.map(pair => pair.lower))
+}
+
 // Pairs each date that's younger than one above it with the oldest of those.
-fn find_reversals(dates: [Date]) -> List<Reversal> {
+fn find_too_young(dates: [Date]) -> List<Reversal> {
   proved require goes_down(dates)
   claim result.is_empty() == not runs_backward(dates)
   claim are_real(result, dates)
-  claim are_complete(result, dates)
+  claim every date in dates {
+    every other in dates {
+      if date.depth > other.depth and date.age < other.age {
+        any pair in result { pair.lower == date }
+      }
+    }
+  }
 
   var reversals = List<Reversal>(), oldest = 0
   for at, date in dates {
@@ -86,6 +100,51 @@ fn find_reversals(dates: [Date]) -> List<Reversal> {
     } else {
       oldest = at
     }
+  }
+
+  reversals
+}
+
+// Pairs each date that's older than one below it with the youngest of those.
+fn find_too_old(dates: [Date]) -> List<Reversal> {
+  proved require goes_down(dates)
+  claim are_real(result, dates)
+  claim every date in dates {
+    every other in dates {
+      if date.depth < other.depth and date.age > other.age {
+        any pair in result { pair.upper == date }
+      }
+    }
+  }
+
+  var reversals = List<Reversal>(), youngest = dates.size - 1
+  for at, date in reverse dates {
+    invariant every i in at..dates.size { dates[i].age >= dates[youngest].age }
+    invariant youngest >= at - 1
+
+    if date.age > dates[youngest].age {
+      reversals.push(Reversal { upper: date, lower: dates[youngest] })
+    } else {
+      youngest = at
+    }
+  }
+
+  reversals
+}
+
+// Names every date that's in a backward pair. Listing all such pairs would take quadratic space.
+fn find_reversals(dates: [Date]) -> List<Reversal> {
+  proved require goes_down(dates)
+  claim result.is_empty() == not runs_backward(dates)
+  claim are_real(result, dates)
+  claim are_complete(result, dates)
+
+  too_young = find_too_young(dates)
+  named = dates_in(too_young)
+  too_old = find_too_old(dates)
+  reversals = too_young + too_old.filter(pair => not named.has(pair.upper))
+  prove every old_pair in too_old {
+    any pair in reversals { pair.upper == old_pair.upper or pair.lower == old_pair.upper }
   }
 
   reversals

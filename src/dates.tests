@@ -18,8 +18,12 @@ test "every date that's younger than one above it is flagged" {
 
 test "a flagged date is paired with the oldest above it, and the nearest if those tie" {
   expect flags("a,10,900 b,20,500 c,30,100") == ["b<a", "c<a"]
-  expect flags("a,10,900 b,20,900 c,30,899") == ["c<b"]
+  expect flags("a,10,900 b,20,900 c,30,899") == ["c<b", "c<a"]
   expect flags("a,-1e9,1000000000 b,1e9,-1000000000") == ["b<a"]
+}
+
+test "a date that's only too old is paired with the youngest below it" {
+  expect flags("a,10,500 b,20,900 c,30,300 d,40,100 e,50,200") == ["c<b", "d<b", "e<b", "d<a"]
 }
 
 test "a rejected date is left out" {

@@ -197,16 +197,22 @@ test "every reversal is named, on standard error and in the diagram" with scenar
   pairs = [
     "B (age 899 at 20 cm) is younger than A (age 900 at 10 cm) above it",
     "E (age 950 at 99 cm) is younger than D (age 2000 at 40 cm) above it",
+    "E (age 950 at 99 cm) is younger than C (age 1000 at 30 cm) above it",
   ]
   with_pond(() => {
-    write_file("dates.csv", "label,depth,age\nE,99,950\nC,30,1000\nA,10,900\nD,40,2000\nB,20,899")
+    write_file(
+      "dates.csv",
+      "label,depth,age\nE,99,950\nC,30,1000\nA,10,900\nD,40,2000\nB,20,899\nF,25,920",
+    )
     ended = run_command("{pond_command} -d dates.csv")
     expect ended.exit_code == 3
-    expect ended.stderr.starts_with("pollen: {pairs[0]}\npollen: {pairs[1]}\npollen: the dates")
+    expect ended.stderr.starts_with(
+      "pollen: {pairs[0]}\npollen: {pairs[1]}\npollen: {pairs[2]}\npollen: the dates"
+    )
     expect labels(ended.stdout, "warning")[1..] == pairs.map(pair => "{pair}.")
     expect shapes(ended.stdout, "flagged-marker").map(marker => marker[0].y).sorted_by(y => y)
-      == [0.0, 200.0, 600.0]
-    expect shapes(ended.stdout, "accepted-marker").map(marker => marker[0].y) == [400.0]
+      == [0.0, 200.0, 400.0, 600.0]
+    expect shapes(ended.stdout, "accepted-marker").map(marker => marker[0].y) == [300.0]
     expect labels(ended.stdout, "age").is_empty()
 
     // Mending one of them isn't enough.
