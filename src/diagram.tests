@@ -2,8 +2,8 @@
 import ./counts
 import ./dates
 import ./measure {
-  attribute, bottom_marks, is_drawn_as, labels, marks_text, number_in, plots, shapes, side_marks,
-  texts, widths,
+  attribute, bottom_marks, expect_clear_numbers, is_drawn_as, labels, marks_text, number_in, plots,
+  shapes, side_marks, texts, widths,
 }
 import ./zones { broken_stick_count, cut }
 
@@ -346,4 +346,14 @@ test "a short depth axis has two numbers, and a very fine one has only real dept
   )
   core = counts.parse("taxon,group,{depths}\nPinus,Trees,1,1")
   expect_readable_depths(Percentages(core, ["Trees"]), height)
+}
+
+test "the numbers under a bloom of algae don't run together" {
+  core = counts.parse("taxon,group,1,2\nPinus,Trees,300,300\nPediastrum,Algae,4500,10")
+  scale = Scale { ..look.scale, pixels_per_percent: each(0.1, 1) }
+  expect_clear_numbers(draw_undated(Percentages(core, ["Trees"]), Look { ..look, scale }))
+}
+
+test "the numbers under the tree of nearly equal samples don't run together" {
+  expect_clear_numbers(draw_pond(1, "taxon,group,1,2\nPinus,Trees,700,701\nPoaceae,Herbs,1,1"))
 }

@@ -113,6 +113,22 @@ pub fn bottom_marks(image: Str, left: F64, right: F64) -> List<Mark> {
   })
 }
 
+// Expects that the numbers along the bottom are on the page, with space between them. In Helvetica
+// a digit is 0.556 em wide, and a point is half that.
+pub fn expect_clear_numbers(image: Str) {
+  [left, _, width, _] = attribute(image, "viewBox").words().map(word => number_in(word))
+    else panic("a viewBox has four numbers")
+
+  var reached = left
+  for number in texts(image, "small middle").sorted_by(number => number.x) {
+    half = (F64(number.words.size) - 0.5 * F64(number.words.count("."))) * 0.556 * 9.0 / 2.0
+    expect number.x - half >= reached + 2.0
+    reached = number.x + half
+  }
+
+  expect reached <= left + width
+}
+
 // Each end of a distance is rounded to a hundredth of a pixel, and a float has about 16 digits.
 pub fn is_drawn_as(distance: F64, expected: F64, far_end: F64) -> Bool {
   (distance - expected).abs() <= 0.0101 + far_end * 1e-15
