@@ -5,6 +5,7 @@ import ./measure {
   attribute, bottom_marks, expect_clear_numbers, is_drawn_as, labels, marks_text, number_in, plots,
   shapes, side_marks, texts, widths,
 }
+import ./panels
 import ./zones { broken_stick_count, cut }
 
 const pond = """
@@ -259,6 +260,8 @@ test "any core can be drawn, with any dates and any look" (
   dating: Dating? = if layers.size >= 2 { Dating(layers, []) } else { none }
 
   image = draw(percentages, tree, cut(tree, broken_stick_count(tree)), dating, any_look)
+  expect_clear_numbers(image)
+
   [left, top, width, height] = attribute(image, "viewBox")
       .words()
       .filter_map(word => word.to_float())
@@ -356,4 +359,22 @@ test "the numbers under a bloom of algae don't run together" {
 
 test "the numbers under the tree of nearly equal samples don't run together" {
   expect_clear_numbers(draw_pond(1, "taxon,group,1,2\nPinus,Trees,700,701\nPoaceae,Herbs,1,1"))
+}
+
+// Scales of a few tenths leave the least room, so they're tried as often as all the others.
+fn tight_or_any(scale: Scale) -> Scale {
+  tight = panels.Tenths.units(scale.pixels_per_percent.units % 10 + 1)
+  Scale { ..scale, pixels_per_percent: each(tight, scale.pixels_per_percent) }
+}
+
+// The two samples differ by one grain of pine, so the tree's numbers are long.
+test "at any scale, no number along the bottom runs into another" (
+  pine: u16,
+  others: [u16; 4],
+  scale: Scale,
+) {
+  rows = List.filled_by(others.size, i => "Alga {i},Algae,{others[i]},0").join("\n")
+  core = counts.parse("taxon,group,1,2\nPinus,In,{pine},{Int(pine) + 1}\nTilia,In,1,1\n{rows}")
+  image = draw_undated(Percentages(core, ["In"]), Look { ..look, scale: tight_or_any(scale) })
+  expect_clear_numbers(image)
 }
