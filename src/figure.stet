@@ -7,9 +7,11 @@ import ./svg { Point }
 const margin = 24.0
 const heading_degrees = 50.0
 const caption_line_height = 16.0
+const number_gap = 2.0  // The least space between two numbers along the bottom.
 
 // These match style.html.
 pub const font_size = 11.0
+const small_font_size = 9.0
 const heading_font_size = 12.0
 const title_font_size = 20.0
 
@@ -24,6 +26,7 @@ pub type Figure {
   pub readonly height: F64,
   pub readonly right: F64 = 0.0,                     // Where the next column starts.
   heading_corner: Point = Point { x: 0.0, y: 0.0 },  // How far right and up the headings reach.
+  numbers_right: F64 = 0.0,                          // Where the last number along the bottom ends.
   shapes: List<Html> = [],
   captions: List<Caption> = [],
 }
@@ -55,10 +58,15 @@ pub fn Figure.add_heading(edit self, x: F64, words: Str) {
   @heading_corner.y = min(@heading_corner.y, -8.0 - length * angle.sin())
 }
 
-// Hangs a tick and its label below a horizontal axis.
+// Hangs a tick below a horizontal axis, with its label unless that would run into the one before.
+// Ticks are added from left to right.
 pub fn Figure.add_bottom_tick(edit self, x: F64, y: F64, label: Str) {
   @add(svg.vertical("axis", x, y, y + tick_length))
-  if not label.is_empty() { @add(svg.text("small middle", x, y + 15.0, label)) }
+  half_width = svg.text_width(label, small_font_size) / 2.0
+  if label.is_empty() or x - half_width < @numbers_right + number_gap { return }
+
+  @add(svg.text("small middle", x, y + 15.0, label))
+  @numbers_right = x + half_width
 }
 
 pub fn Figure.add_label(edit self, x: F64, label: Label) {
@@ -74,7 +82,8 @@ pub fn Figure.into_svg(take self, title: Str) -> Text {
   title_y = @heading_corner.y - 10.0
   @add(svg.text("title", 0.0, title_y, title))
 
-  var right = max(max(@right, @heading_corner.x), svg.text_width(title, title_font_size))
+  var right = max(@right, svg.text_width(title, title_font_size))
+  right = max(right, max(@heading_corner.x, @numbers_right))
   var bottom = @height + 64.0
   for caption in @captions {
     bottom += caption_line_height
