@@ -378,3 +378,28 @@ test "at any scale, no number along the bottom runs into another" (
   image = draw_undated(Percentages(core, ["In"]), Look { ..look, scale: tight_or_any(scale) })
   expect_clear_numbers(image)
 }
+
+test "a narrow panel's axis has a number" {
+  // Tilia stays at 1%, so even its outline is short of the first round number.
+  image = draw_undated(
+    Percentages(counts.parse("taxon,group,1,2\nPinus,Trees,99,99\nTilia,Trees,1,1"), ["Trees"]),
+    Look { ..look, scale: Scale { ..look.scale, magnification: 5 } },
+  )
+  tilia = plots(image)[1]
+  expect marks_text(bottom_marks(image, tilia.left, tilia.right)) == "5@10"
+}
+
+test "at the smallest scale, every percent axis still has a number" {
+  scale = Scale { ..look.scale, pixels_per_percent: 0.1 }
+  image = draw_undated(Percentages(counts.parse(pond), ["Trees", "Herbs"]), Look { ..look, scale })
+  expect plots(image).map(plot => marks_text(bottom_marks(image, plot.left, plot.right)))
+    == ["90@9", "20@2", "90@9", "150@15"]
+}
+
+test "an age axis that misses the round numbers is numbered at its ends" {
+  expect age_ticks(draw_dated_pond("a,20,5100 b,24,5950")) == "5100@200 5950@240"
+  expect age_ticks(draw_dated_pond("a,20,5900 b,24,6750")) == "5900@200 6750@240"
+
+  // The whole core is within one flood layer.
+  expect age_ticks(draw_dated_pond("a,-10,777 b,60,777")) == "777@0 777@500"
+}
