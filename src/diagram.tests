@@ -3,7 +3,7 @@ import ./counts
 import ./dates
 import ./measure {
   attribute, bottom_marks, expect_clear_numbers, is_drawn_as, labels, marks_text, number_in, plots,
-  shapes, side_marks, texts, widths,
+  shapes, side_marks, side_span, texts, widths,
 }
 import ./panels
 import ./zones { broken_stick_count, cut }
@@ -222,6 +222,26 @@ test "with any dates in order, the age ticks are on the line between them" (
   }
 }
 
+test "an age axis runs as far as the dates and the samples both reach, and can be read" (
+  some_depths: [NearPond; 3],
+  some_ages: [i16; 3],
+) {
+  depths = Set.of(some_depths).keys().sorted()
+  if depths.size < 2 { return }  // Such dates are refused.
+  ages = some_ages.sorted()
+  image = draw_dated_pond(List.filled_by(depths.size, i => "{i},{depths[i]},{ages[i]}").join(" "))
+
+  top = max(0.0, 10.0 * F64(depths[0]))
+  bottom = min(500.0, 10.0 * F64(depths[depths.size - 1]))
+  expect image.contains("Age (years)") == (top < bottom)
+  if top >= bottom { return }
+
+  // Two numbers make a scale, if there's room for two lines of text.
+  expect side_marks(image, "age").size >= if bottom - top > 11.01 { 2 } else { 1 }
+  (start, end) = side_span(image, "age")
+  expect is_drawn_as(start, top, 500.0) and is_drawn_as(end, bottom, 500.0)
+}
+
 data Level { depth: counts.Depth, pine: counts.Count, cattail: counts.Count }
 
 fn percentages_of(take levels: List<Level>) -> Percentages? {
@@ -304,7 +324,9 @@ test "at any scale, the silhouettes, outlines and percent axes all keep to it" (
     }
 
     expect (plot.silhouette + plot.outline).all(width => width <= plot.width())
-    for mark in bottom_marks(image, plot.left, plot.right) {
+    marks = bottom_marks(image, plot.left, plot.right)
+    expect not marks.is_empty()
+    for mark in marks {
       expect is_drawn_as(mark.at, number_in(mark.label) * per_percent, plot.right)
     }
   }
@@ -368,7 +390,7 @@ fn tight_or_any(scale: Scale) -> Scale {
 }
 
 // The two samples differ by one grain of pine, so the tree's numbers are long.
-test "at any scale, no number along the bottom runs into another" (
+test "at any scale, every percent axis has a number, and no number runs into another" (
   pine: u16,
   others: [u16; 4],
   scale: Scale,
@@ -377,6 +399,7 @@ test "at any scale, no number along the bottom runs into another" (
   core = counts.parse("taxon,group,1,2\nPinus,In,{pine},{Int(pine) + 1}\nTilia,In,1,1\n{rows}")
   image = draw_undated(Percentages(core, ["In"]), Look { ..look, scale: tight_or_any(scale) })
   expect_clear_numbers(image)
+  expect plots(image).all(plot => not bottom_marks(image, plot.left, plot.right).is_empty())
 }
 
 test "a narrow panel's axis has a number" {

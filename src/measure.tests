@@ -103,6 +103,14 @@ pub fn side_marks(image: Str, class: Str) -> List<Mark> {
   })
 }
 
+// The levels at which the line of the depth axis or the age axis starts and ends.
+pub fn side_span(image: Str, class: Str) -> (F64, F64) {
+  x = texts(image, class)[0].x
+  [line] = shapes(image, "axis").filter(line => line[0].x == line[1].x and x < line[0].x < x + 10.0)
+    else panic("one line runs beside the numbers")
+  (line[0].y, line[1].y)
+}
+
 // Reads an axis along the bottom, measuring from its left end. Each number needs a tick mark just
 // above it.
 pub fn bottom_marks(image: Str, left: F64, right: F64) -> List<Mark> {
