@@ -32,8 +32,8 @@
 - When merges tie, the shallower goes first.
 - Zones are numbered from the bottom, and named for the two most abundant taxa in the base count.
 - A zone line is halfway between two samples. The zone table gives the first and last samples instead.
-- The depth axis has at least two numbers, no finer than 0.001 cm. A percent or age axis that's too
-  short to reach a round number has none.
+- The depth axis has at least two numbers, no finer than 0.001 cm. A percent axis that reaches no
+  round number is numbered at its end, and an age axis with fewer than two is numbered at both ends.
 - Labels that would overlap are left out. Flagged dates and thicker zones keep theirs.
 - Tables round percentages to 2 places, with halves going up.
 - Tables put `'` before a name that a spreadsheet would run.

@@ -58,6 +58,16 @@ pub fn draw_ages(edit figure: Figure, model: AgeModel, unit: Str) {
   }
 
   // Ticks bunch up where sediment gathered slowly.
-  draw_axis(edit figure, "Age ({unit})", top_y, bottom_y, uncrowded(labels))
+  labels = uncrowded(labels)
+
+  // A reader needs two numbers, even if they can't be round.
+  if labels.size < 2 {
+    labels = uncrowded([
+      Label { y: top_y, words: "{youngest}", class: "age" },
+      Label { y: bottom_y, words: "{oldest}", class: "age" },
+    ])
+  }
+
+  draw_axis(edit figure, "Age ({unit})", top_y, bottom_y, labels)
   figure.add_caption("Ages are interpolated in straight lines between the dated layers.")
 }

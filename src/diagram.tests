@@ -207,9 +207,18 @@ test "with any dates in order, the age ticks are on the line between them" (
 
   marks = side_marks(draw_dated_pond(rows), "age")
   for i in 1..marks.size { expect marks[i].at - marks[i - 1].at > 10.0 }
-  for mark in marks {
+  ends = [max(0.0, F64(depths[0])), min(50.0, F64(depths[depths.size - 1]))]
+  for i, mark in marks {
     age = mark.label.to_int() else panic("ages are whole years")
     expect ages[0] <= age <= ages[depths.size - 1] and 0.0 <= mark.at <= 500.0
+
+    // An axis that's numbered at its ends has their ages, to the nearest year.
+    if marks.size <= 2 and is_drawn_as(mark.at, 10.0 * ends[i], 500.0) {
+      next = max(1, depths.count(depth => F64(depth) < ends[i]))
+      part = (ends[i] - F64(depths[next - 1])) / F64(depths[next] - depths[next - 1])
+      exact = F64(ages[next - 1]) + part * F64(ages[next] - ages[next - 1])
+      if (F64(age) - exact).abs() <= 0.51 { continue }
+    }
 
     below = ages.count(dated => dated < age)
     var depth = F64(depths[below])

@@ -58,6 +58,13 @@ pub fn Figure.add_heading(edit self, x: F64, words: Str) {
   @heading_corner.y = min(@heading_corner.y, -8.0 - length * angle.sin())
 }
 
+// Moves the next column to the right if need be, so that a bottom tick which is `offset` into it
+// keeps its label.
+pub fn Figure.make_room_for_tick(edit self, offset: F64, label: Str) {
+  half_width = svg.text_width(label, small_font_size) / 2.0
+  @right = max(@right, @numbers_right + 2.0 * number_gap + half_width - offset)
+}
+
 // Hangs a tick below a horizontal axis, with its label unless that would run into the one before.
 // Ticks are added from left to right.
 pub fn Figure.add_bottom_tick(edit self, x: F64, y: F64, label: Str) {

@@ -1,6 +1,6 @@
 // Draws the taxa side by side, a group at a time.
 import markup
-import ./figure { Figure, font_size, ticks }
+import ./figure { Figure, Tick, font_size, ticks }
 import ./panels { Panel, Pixels, Scale }
 import ./percentages { Percentages }
 import ./svg { Color, Point }
@@ -17,18 +17,30 @@ fn profile(left: F64, levels: [F64], widths: [Pixels]) -> List<Point> {
   points
 }
 
-fn draw_percent_axis(edit figure: Figure, left: F64, width: F64, scale: Scale) {
-  y = figure.height
-  per_percent = F64(scale.pixels_per_percent)
-  figure.add(svg.horizontal("axis", left, left + width, y))
-
+// The round numbers above 0 on a panel's axis. If it reaches none, the axis is numbered at its end.
+fn percent_ticks(width: F64, per_percent: F64) -> List<Tick> {
   // A taxon outside the base count can reach any percentage, so a huge panel gets fewer ticks.
   spacing = max(least_tick_spacing, width / 100.0)
-  for tick in ticks(0.0, width / per_percent, spacing / per_percent) {
-    // A label at 0 would run into the last one of the panel before.
-    label = if tick.value > 0.0 { tick.label } else { "" }
-    figure.add_bottom_tick(left + tick.value * per_percent, y, label)
+  end = width / per_percent
+  round = ticks(0.0, end, spacing / per_percent).filter(tick => tick.value > 0.0)
+  if round.is_empty() { [Tick { value: end, label: end.to_fixed(0) }] } else { round }
+}
+
+// Adds a panel's column, with the percent axis at its foot, and returns its left edge.
+fn add_percent_column(edit figure: Figure, width: F64, scale: Scale) -> F64 {
+  per_percent = F64(scale.pixels_per_percent)
+  numbers = percent_ticks(width, per_percent)
+  figure.make_room_for_tick(numbers[0].value * per_percent, numbers[0].label)
+  left = figure.add_column(max(width, least_panel_width) + gap)
+
+  y = figure.height
+  figure.add(svg.horizontal("axis", left, left + width, y))
+  figure.add_bottom_tick(left, y, "")  // A 0 would crowd the last number of the panel before.
+  for tick in numbers {
+    figure.add_bottom_tick(left + tick.value * per_percent, y, tick.label)
   }
+
+  left
 }
 
 fn draw_panel(
@@ -38,7 +50,7 @@ fn draw_panel(
   color: Color,
   scale: Scale,
 ) {
-  left = figure.add_column(max(F64(panel.width), least_panel_width) + gap)
+  left = add_percent_column(edit figure, F64(panel.width), scale)
   levels = percentages.spectra.map(spectrum => figure.y(F64(spectrum.depth)))
 
   var shapes: List<Html> = [svg.vertical("baseline", left, 0.0, figure.height)]
@@ -49,7 +61,6 @@ fn draw_panel(
   shapes.push(svg.polygon("silhouette", profile(left, levels, panel.silhouette)))
   figure.add(svg.colored(color, shapes))
   figure.add_heading(left + 5.0, percentages.taxa[panel.taxon].name)
-  draw_percent_axis(edit figure, left, F64(panel.width), scale)
 }
 
 pub fn draw(edit figure: Figure, percentages: Percentages, scale: Scale) {
