@@ -165,6 +165,17 @@ test "a size that's out of range is refused, and never rounded" with scenarios {
   })
 }
 
+test "--title heads the diagram, and isn't cut off in any alphabet" with scenarios {
+  // Each word is at least this many ems wide in bold Liberation Sans.
+  (word, ems) = each(("Heron", 2.8), ("ЩУЧЬЕ", 3.65))
+  with_pond(() => {
+    title = word.repeat(30)
+    image = draw_fen("--title {title}")
+    expect labels(image, "title") == [title]
+    expect measure.number_in(measure.attribute(image, "width")) > 30.0 * ems * 20.0
+  })
+}
+
 const reversal_warning = """
   pollen: C (age 3500 at 35 cm) is younger than B (age 5000 at 20 cm) above it
   pollen: the dates run backward, so no ages are given. Leave one out with --reject LABEL
