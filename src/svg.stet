@@ -47,15 +47,19 @@ pub fn turned_text(class: Str, x: F64, y: F64, degrees: F64, words: Str) -> Html
 
 pub fn colored(color: Color, shapes: [Html]) -> Html { "<g class='{color.name}'>\n{shapes}</g>\n" }
 
+// These are much wider than the other letters of their case.
+const broad_characters = "ÆŒŴæœŵďΈΉΌΎΏΜΦΨΩπσφψωώЂЉЊЋЖМФШЩЪЫЮжмфшщъыюљњ©®¼½¾—…‰"
+
 // The viewer chooses the font, so this is a generous estimate.
 pub fn text_width(words: Str, font_size: F64) -> F64 {
   var ems = 0.0
   for char in words.chars {
     ems += match char {
       'M' | 'W' | 'm' | 'w' | '%' | '@' => 0.95
-      'A'..='Z' => 0.75
+      '&' => 0.75
       'f' | 'i' | 'j' | 'l' | 'r' | 't' | ' ' | '.' | ',' => 0.36
-      else => 0.6 * F64(unicode.char_width(char))
+      _ if broad_characters.chars.has(char) => 1.05
+      else => (if unicode.is_upper(char) { 0.75 } else { 0.6 }) * F64(unicode.char_width(char))
     }
   }
 
