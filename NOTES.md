@@ -7,6 +7,18 @@
   on the square roots of the proportions of all the plants in the base count.
 - **How many zones?** For now, the number that's furthest ahead of the broken-stick model
   (Bennett 1996), unless the lab gives one. Only a piece that's longer than the mean can add a zone.
+  This finds zones in mere noise when few plants vary. Of 100 made-up cores with 60 samples and
+  unchanging vegetation, it split all with 2 plants in the base count (into up to 23 zones), half
+  with 3, and none with 10. Stopping at the first piece that falls short would be more cautious, but
+  often misses vegetation that changes and comes back.
+- **Should every group have to be named, as in or out of the base count?** For now a group that
+  isn't named is out. So a row whose group is mistyped, even by a doubled or no-break space, leaves
+  the base count with no warning. The diagram stars it as a group of its own, but the tables don't.
+- **Can a point in a number mark thousands?** For now it's always a decimal point, even between
+  semicolons, so a count or depth that a spreadsheet saved as `1.200` is 1.2. Refusing that form
+  would also refuse real depths such as 1.125.
+- **Are the tables for Excel or for other programs?** For now they have no byte-order mark. Excel
+  needs one to show accents and the dash in a zone's name, but it trips some other readers.
 
 ## Rules that must always hold
 1. Only the plant groups that we chose enter a sample's base count, and every percentage is a count
@@ -23,18 +35,24 @@
 - A depth, a taxon or a date's label that's listed twice is refused. Case is ignored in the names of
   taxa and groups, but not in labels.
 - A sample with less than one grain in the chosen groups is refused, and not skipped.
+- A file that isn't UTF-8 counts as one that can't be read. If an option that takes one value is
+  repeated, the last is used.
 - Counts have at most 2 decimal places and depths 3. No count, depth or age is beyond a billion.
 - Two dates at one depth are refused unless one is rejected. Equal ages at different depths are fine.
 - Columns after `age` in the dates file, such as errors, are ignored. A reversal of one year is flagged.
+- A flagged date is paired with the oldest date above it. If it's only too old, and no pair names
+  it yet, it's paired with the youngest below it. Other backward pairs aren't listed.
 - Ages aren't extrapolated. A date above or below all the samples gives ages, but has no marker.
 - Groups in the base count are drawn first. Otherwise groups and taxa keep the file's order.
 - A panel widens to fit its taxon, even past 100%. A taxon that's never found gets an empty panel.
-- When merges tie, the shallower goes first.
+- When merges tie, the shallower goes first. Costs come from percentages cut to 4 places, in floating
+  point, so rounding can decide between two that are equal on paper.
 - Zones are numbered from the bottom, and named for the two most abundant taxa in the base count.
 - A zone line is halfway between two samples. The zone table gives the first and last samples instead.
 - The depth axis has at least two numbers, no finer than 0.001 cm. A percent axis that reaches no
   round number is numbered at its end, and an age axis with fewer than two is numbered at both ends.
-- Labels that would overlap are left out. Flagged dates and thicker zones keep theirs.
+- Labels that would overlap are left out. A flagged date wins over a sound one, a sound one over a
+  rejected one, and a thicker zone over a thinner. At one depth, a date in use hides a rejected one.
 - Tables round percentages to 2 places, with halves going up.
 - Tables put `'` before a name that a spreadsheet would run.
   A row that has such a name, or a negative number, has all its cells quoted.

@@ -67,9 +67,9 @@ without its `--reject`.
   above 0% and stays below the `--rare` limit. That's its silhouette times the magnification, and
   neither is wider than its panel. The proof stops at those widths, before they're drawn.
 - **Reversed dates.** Among the dates that you haven't rejected, every one that's younger than a date
-  above it is flagged, and every flagged pair really runs backward. Then there's no age model to take
-  ages from, and each pair is reported before any output is printed or saved. The report's wording,
-  and that it reaches standard error, are only tested.
+  above it or older than one below is in a flagged pair, and every such pair really runs backward.
+  Then there's no age model to take ages from, and each pair is reported before any output is printed
+  or saved. The report's wording, and that it reaches standard error, are only tested.
 - **Ages.** A sample has an age exactly when it's within the dated depths. That's within half a year
   of the straight line between the dates on either side, and never younger than a date above it or
   older than one below. The age axis's ticks are placed by other code, which is only tested.
@@ -82,7 +82,9 @@ Besides what's named above:
 - The messages for mistakes, the exit codes and the CSV tables.
 - All of the drawing. Tests measure the finished SVG: the widths and the depth, percent and age ticks
   on generated cores, scales, heights and dates, and the names, group bars, zones, tree and date
-  markers on examples.
+  markers on examples. Room for text is estimated, and checked against one font's Latin, Greek and
+  Cyrillic letters.
 
 Indexes and arithmetic that aren't proved safe are checked at run time. A core of 10,000 samples
-and 300 plant types takes about 2 seconds and 320 MB.
+and 300 plant types takes about 2 seconds and 320 MB. The time to build the tree grows with the square
+of the number of samples.
