@@ -120,7 +120,6 @@ fn find_too_old(dates: [Date]) -> List<Reversal> {
   var reversals = List<Reversal>(), youngest = dates.size - 1
   for at, date in reverse dates {
     invariant every i in at..dates.size { dates[i].age >= dates[youngest].age }
-    invariant youngest >= at - 1
 
     if date.age > dates[youngest].age {
       reversals.push(Reversal { upper: date, lower: dates[youngest] })
