@@ -1,24 +1,12 @@
 # Notes
 
 ## Open questions
-- **What should happen after dates are flagged?** The spec doesn't say. For now the program names
-  them, makes its output with no ages in it, and exits with 3. It never guesses which date is wrong.
-- **What does "most similar" mean?** For now it's CONISS (Grimm 1987), the usual method for pollen,
-  on the square roots of the proportions of all the plants in the base count.
-- **How many zones?** For now, the number that's furthest ahead of the broken-stick model
-  (Bennett 1996), unless the lab gives one. Only a piece that's longer than the mean can add a zone.
-  This finds zones in mere noise when few plants vary. Of 100 made-up cores with 60 samples and
-  unchanging vegetation, it split all with 2 plants in the base count (into up to 23 zones), half
-  with 3, and none with 10. Stopping at the first piece that falls short would be more cautious, but
-  often misses vegetation that changes and comes back.
 - **Should every group have to be named, as in or out of the base count?** For now a group that
   isn't named is out. So a row whose group is mistyped, even by a doubled or no-break space, leaves
   the base count with no warning. The diagram stars it as a group of its own, but the tables don't.
 - **Can a point in a number mark thousands?** For now it's always a decimal point, even between
   semicolons, so a count or depth that a spreadsheet saved as `1.200` is 1.2. Refusing that form
   would also refuse real depths such as 1.125.
-- **Are the tables for Excel or for other programs?** For now they have no byte-order mark. Excel
-  needs one to show accents and the dash in a zone's name, but it trips some other readers.
 
 ## Rules that must always hold
 1. Only the plant groups that we chose enter a sample's base count, and every percentage is a count
@@ -47,6 +35,10 @@
 - A panel widens to fit its taxon, even past 100%. A taxon that's never found gets an empty panel.
 - When merges tie, the shallower goes first. Costs come from percentages cut to 4 places, in floating
   point, so rounding can decide between two that are equal on paper.
+- "Most similar" means CONISS (Grimm 1987), on the square roots of the proportions of all the plants
+  in the base count.
+- Unless the lab gives one, the number of zones is the one that's furthest ahead of the broken-stick
+  model (Bennett 1996). Only a piece that's longer than the mean can add a zone.
 - Zones are numbered from the bottom, and named for the two most abundant taxa in the base count.
 - A zone line is halfway between two samples. The zone table gives the first and last samples instead.
 - The depth axis has at least two numbers, no finer than 0.001 cm. A percent axis that reaches no

@@ -20,8 +20,13 @@ percentages of that same base, and don't affect the zones. The example is made u
     2,320,408,7958,10539,12,Corylus avellana–Pinus
     1,416,528,10791,14400,15,Betula–Poaceae
 
+The tables have no byte-order mark, so import them into a spreadsheet as UTF-8.
+
 Zones are found by CONISS on square-root proportions, and a broken-stick test chooses how many unless
-you give `--zones N`. `--help` lists the options for size, scale and magnification.
+you give `--zones N`. That test can split mere noise into zones when fewer than about five plants
+vary, so give `--zones` for such a core.
+
+`--help` lists the options for size, scale and magnification.
 
 ## The files
 Both are UTF-8, with commas, semicolons or tabs between cells, and a point in decimals.
