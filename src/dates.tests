@@ -31,6 +31,11 @@ test "a rejected date is left out" {
   expect flags("a,10,100 b,10,900 c,30,300", ["b"]).is_empty()
 }
 
+test "labels that differ in their case or spaces are different dates" {
+  dates = parse("label,depth,age\nHM 1,1,1\nHM  1,2,2\nhm 1,3,3")
+  expect Dating(dates, ["HM  1"]).used.map(date => date.label) == ["HM 1", "hm 1"]
+}
+
 test "equal ages, as in a flood layer, don't run backward" {
   expect flags("a,10,100 b,20,100").is_empty()
 }

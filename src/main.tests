@@ -48,6 +48,39 @@ test "percentages are printed or saved" with scenarios {
   })
 }
 
+test "a doubled or no-break space doesn't take a row out of its group" with scenarios {
+  meadow = """
+    taxon,group,0,8
+    Pinus,Trees,50,20
+    Poaceae,Upland herbs,25,100
+    Rumex,Upland  herbs,15,50
+    Artemisia,Upland\u{a0}herbs,10,30
+    """
+  expected = """
+    depth,age,base count,Pinus,Poaceae,Rumex,Artemisia
+    0,,100,50,25,15,10
+    8,,200,10,50,25,15
+
+    """
+  group = each("Upland herbs", "upland   herbs")
+  with_pond(() => {
+    write_file("c.csv", meadow)
+    expect run_command("c.csv -s Trees -s '{group}' --make percentages")
+      == CommandResult { stdout: expected }
+  })
+}
+
+test "two taxa that differ only in their spaces are listed twice" with scenarios {
+  with_pond(() => {
+    write_file(
+      "c.csv",
+      "taxon,group,0,8\nPinus sylvestris,Trees,50,20\nPinus  sylvestris,Trees,50,80\n",
+    )
+    expect run_command("c.csv -s Trees --make percentages")
+      == refusal(1, "c.csv:3: Pinus  sylvestris is listed twice")
+  })
+}
+
 test "a table rounds a half upward" with scenarios {
   with_pond(() => {
     write_file("half.csv", "taxon,group,1,2\nTilia,Trees,1,1\nPinus,Trees,799,799.01")
