@@ -2,7 +2,7 @@
 
 ## Open questions
 - **Should every group have to be named, as in or out of the base count?** For now a group that
-  isn't named is out. So a row whose group is mistyped, even by a doubled or no-break space, leaves
+  isn't named is out. So a row whose group is mistyped leaves
   the base count with no warning. The diagram stars it as a group of its own, but the tables don't.
 - **Can a point in a number mark thousands?** For now it's always a decimal point, even between
   semicolons, so a count or depth that a spreadsheet saved as `1.200` is 1.2. Refusing that form
@@ -20,8 +20,10 @@
 ## Other rules
 - Depths and dates may come in any order. A core needs two depths, and a dates file needs two dates
   that aren't rejected.
-- A depth, a taxon or a date's label that's listed twice is refused. Case is ignored in the names of
-  taxa and groups, but not in labels.
+- A depth, a taxon or a date's label that's listed twice is refused. When the names of taxa or groups
+  are compared, in the file or from `--sum`, case is ignored, and any run of white space (no-break
+  spaces too) counts as one space. Neither holds for labels.
+- A name is shown as the file first spells it.
 - A sample with less than one grain in the chosen groups is refused, and not skipped.
 - A file that isn't UTF-8 counts as one that can't be read. If an option that takes one value is
   repeated, the last is used.

@@ -40,10 +40,14 @@ fn parse_count(row: Row, cell: Str) -> Count {
   fail row.mistake("\"{cell}\" isn't a count: expected 0 to a billion, to at most 2 places")
 }
 
+// Names of taxa and groups are compared by this key. It ignores case, and takes any run of white
+// space, even no-break spaces, as one space.
+pub fn name_key(name: Str) -> Text { unicode.name_key(unicode.words(name).join(" ")) }
+
 spec fn is_taxon_of(taxon: Taxon, row: Row) -> Bool {
   row.cells.size >= 2
     and taxon.name == row.cells[0]
-    and unicode.name_key(taxon.group) == unicode.name_key(row.cells[1])
+    and name_key(taxon.group) == name_key(row.cells[1])
 }
 
 // Each group keeps its first spelling, so that later code can compare groups with ==.
@@ -54,13 +58,13 @@ fn parse_taxa(rows: [Row]) -> List<Taxon> {
 
   var taxa = List<Taxon>(), names = Set<Text>(), spellings = Map<Text, Text>()
   for row in rows {
-    invariant every key, spelling in spellings { unicode.name_key(spelling) == key }
+    invariant every key, spelling in spellings { name_key(spelling) == key }
 
     (name, group) = (row.cells[0], row.cells[1])
     if name.is_empty() { fail row.mistake("the taxon has no name") }
     if group.is_empty() { fail row.mistake("{name} has no group") }
-    if not names.add(unicode.name_key(name)) { fail row.mistake("{name} is listed twice") }
-    taxa.push(Taxon { name, group: spellings.get_or_insert(unicode.name_key(group), group) })
+    if not names.add(name_key(name)) { fail row.mistake("{name} is listed twice") }
+    taxa.push(Taxon { name, group: spellings.get_or_insert(name_key(group), group) })
   }
 
   taxa

@@ -1,6 +1,5 @@
 // Turns counts into percentages of each sample's base count, which labs call the pollen sum.
-import unicode
-import ./counts { Core, Count, Depth, Grains, Taxon, depth_text }
+import ./counts { Core, Count, Depth, Grains, Taxon, depth_text, name_key }
 import ./sheet { Mistake }
 
 pub type Percent = Decimal(4)
@@ -13,14 +12,13 @@ pub data Percentages { taxa: List<Taxon>, chosen_groups: List<Text>, spectra: Li
 // Finds the groups that the lab named, and returns them as the counts file spells and orders them.
 pub fn choose_groups(core: Core, names: [Text]) -> List<Text> {
   claim fails == any name in names {
-    every taxon in core.taxa { unicode.name_key(taxon.group) != unicode.name_key(name) }
+    every taxon in core.taxa { name_key(taxon.group) != name_key(name) }
   }
 
   // A taxon's group is chosen if the lab named it, and not otherwise.
   claim if succeeds {
     every taxon in core.taxa {
-      result.has(taxon.group)
-        == any name in names { unicode.name_key(taxon.group) == unicode.name_key(name) }
+      result.has(taxon.group) == any name in names { name_key(taxon.group) == name_key(name) }
     }
   }
 
@@ -40,7 +38,7 @@ pub fn choose_groups(core: Core, names: [Text]) -> List<Text> {
   groups.filter(group => names.any(name => is_same_name(group, name)))
 }
 
-fn is_same_name(a: Str, b: Str) -> Bool { unicode.name_key(a) == unicode.name_key(b) }
+fn is_same_name(a: Str, b: Str) -> Bool { name_key(a) == name_key(b) }
 
 // The base count as the spec words it, in hundredths of a grain.
 spec fn chosen_total(taxa: [Taxon], chosen_groups: [Text], counts: [Count]) -> Int {
