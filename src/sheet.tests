@@ -8,3 +8,8 @@ test "commas, semicolons and tabs all separate cells" {
 expect parse("\n") fails Mistake { line: none, message: "the file is empty" }
 expect parse("a,b\n1,2\n3") fails Mistake { line: 3, message: "expected 2 cells, but found 1" }
 expect parse("a,b\n1,\"2") fails Mistake { line: 2, .. }
+
+test "tabs and line breaks inside quotes aren't taken for cells and rows" {
+  name = "dry\t\n\t\n\t\n\therbs"
+  expect parse("taxon,group\nRumex,\"{name}\"").rows[0].cells == ["Rumex", name]
+}
