@@ -13,3 +13,12 @@ test "tabs and line breaks inside quotes aren't taken for cells and rows" {
   name = "dry\t\n\t\n\t\n\therbs"
   expect parse("taxon,group\nRumex,\"{name}\"").rows[0].cells == ["Rumex", name]
 }
+
+const awkward: List<Text> = [",", ";", "\t", "|", "\n", "\"", ",\n", ";\n", "\t\n"]
+
+test "whatever a quoted cell holds, it's read back as one cell" (choices: List<u8>) {
+  separator = each(",", ";", "\t")
+  cell = "<{choices.map(choice => awkward[Int(choice) % awkward.size]).join("")}>"
+  sheet = parse("a{separator}b\n1{separator}\"{cell.replace("\"", "\"\"")}\"")
+  expect sheet.rows.map(row => row.cells) == [["1", cell]]
+}
