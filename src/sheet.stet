@@ -16,13 +16,23 @@ pub fn Row.starts_with(self, names: [Text]) -> Bool {
   @cells.first_items(names.size).map(cell => cell.lower_ascii()) == names
 }
 
+// Quoted text is hidden from the guess, which could take the lines inside it for rows.
+fn separator_of(text: Str) -> csv.Separator {
+  var masked = ""
+  for i, piece in text.split('"').list() {
+    masked.add(if i % 2 == 0 { piece } else { "_" })
+  }
+
+  csv.guess_separator(masked)
+}
+
 // Cells are trimmed, and rows with nothing in them are left out.
 pub fn parse(text: Str) -> Sheet {
   claim if succeeds {
     every row in result.rows { row.cells.size == result.header.cells.size }
   }
 
-  var reader = csv.reader(text, csv.guess_separator(text)), rows = List<Row>()
+  var reader = csv.reader(text, separator_of(text)), rows = List<Row>()
   loop {
     has_row = reader.next() catch e { fail Mistake { line: e.line, message: "{e.kind.message()}" } }
     if not has_row { break }
