@@ -48,6 +48,29 @@ test "percentages are printed or saved" with scenarios {
   })
 }
 
+test "a mistyped group is named as outside the base count" with scenarios {
+  mistyped = """
+    taxon,group,0,8
+    Pinus,Trees,50,20
+    Quercus,Tree,50,80
+    Nymphaea,Aquatics,5,
+    Typha,aquatics,1,2
+    """
+  expected = """
+    depth,age,base count,Pinus,Quercus,Nymphaea,Typha
+    0,,50,100,100,10,2
+    8,,20,100,400,0,10
+
+    """
+  with_pond(() => {
+    write_file("c.csv", mistyped)
+    expect run_command("c.csv -s Trees --make percentages") == CommandResult {
+      stdout: expected,
+      stderr: "pollen: outside the base count: \"Tree\" (1 taxon), \"Aquatics\" (2 taxa)\n",
+    }
+  })
+}
+
 test "a doubled or no-break space doesn't take a row out of its group" with scenarios {
   meadow = """
     taxon,group,0,8
