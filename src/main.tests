@@ -71,6 +71,45 @@ test "a mistyped group is named as outside the base count" with scenarios {
   })
 }
 
+type GroupName = trees | tree | herbs | aquatics
+type RowGroups = List<GroupName> where it.size >= 1
+
+test "exactly the groups that are left out are named, first and in the file's order" (
+  rows: RowGroups,
+  named: List<GroupName>,
+  make: Product,
+  is_saved: Bool,
+  is_reversed: Bool,
+) with scenarios {
+  chosen = [rows[rows.size - 1]] + named.first_items(3).filter(group => rows.has(group))
+  var entries = List<Text>()
+  for i, group in rows {
+    if chosen.has(group) or rows[..i].has(group) { continue }
+    size = rows.count(other => other == group)
+    entries.push("\"{group.name}\" ({size} {if size == 1 { "taxon" } else { "taxa" }})")
+  }
+
+  var command = "c.csv --make {make.name}", stderr = ""
+  for group in chosen { command.add(" -s {group.name}") }
+  if is_saved { command.add(" -o out") }
+  if not entries.is_empty() {
+    stderr.add("pollen: outside the base count: {entries.join(", ")}\n")
+  }
+
+  if is_reversed {
+    command.add(" -d dates.csv")
+    stderr.add(reversal_warning)
+  }
+
+  var text = "taxon,group,10,20"
+  for i, group in rows { text.add("\nTaxon {i},{group.name},1,2") }
+  with_pond(() => {
+    write_file("c.csv", text)
+    ended = run_command(command)
+    expect (ended.exit_code, ended.stderr) == (if is_reversed { 3 } else { 0 }, stderr)
+  })
+}
+
 test "a doubled or no-break space doesn't take a row out of its group" with scenarios {
   meadow = """
     taxon,group,0,8
