@@ -1,9 +1,6 @@
 # Notes
 
 ## Open questions
-- **Should every group have to be named, as in or out of the base count?** For now a group that
-  isn't named is out. So a row whose group is mistyped leaves
-  the base count with no warning. The diagram stars it as a group of its own, but the tables don't.
 - **Can a point in a number mark thousands?** For now it's always a decimal point, even between
   semicolons, so a count or depth that a spreadsheet saved as `1.200` is 1.2. Refusing that form
   would also refuse real depths such as 1.125.
@@ -16,6 +13,8 @@
 4. All silhouettes use the same width per percent, and none is cut off or runs into the next.
 5. Dates that run backward with depth are flagged, and no age is ever worked out from them.
 6. A mistake in our files is reported, and never drawn as if it were data.
+7. Before any output is made, we're told of every group that's outside the base count, and of no group
+   that's in it.
 
 ## Other rules
 - Depths and dates may come in any order. A core needs two depths, and a dates file needs two dates
@@ -24,6 +23,8 @@
   are compared, in the file or from `--sum`, case is ignored, and any run of white space (no-break
   spaces too) counts as one space. Neither holds for labels.
 - A name is shown as the file first spells it.
+- The line that names the groups outside the base count keeps the file's order, and comes before any
+  report of reversed dates. A refused run doesn't print it, but one whose save then fails has.
 - A sample with less than one grain in the chosen groups is refused, and not skipped.
 - A file that isn't UTF-8 counts as one that can't be read. If an option that takes one value is
   repeated, the last is used.

@@ -11,6 +11,11 @@ the zones were cut from.
 Each `-s` names a group that enters the base count (the pollen sum). Other groups are drawn as
 percentages of that same base, and don't affect the zones. The example is made up.
 
+If any groups are left out, one line on standard error names them first. It doesn't change the output
+or the exit code. Check it for a mistyped group, which would change every percentage.
+
+    pollen: outside the base count: "Spores" (2 taxa), "Aquatics" (2 taxa)
+
 `--make percentages` and `--make zones` give the numbers as CSV instead:
 
     $ tmp/pollen example/counts.csv -s Trees -s Shrubs -s Herbs -d example/dates.csv --reject HM-8 --make zones

@@ -76,6 +76,27 @@ fn read_dating(file: cli.File, rejected_labels: [Text]) -> Dating {
   Dating(dates.parse(text), rejected_labels) catch mistake { fail bad_input(file, mistake) }
 }
 
+fn describe_outside(groups: Map<Text, Int>) -> Text {
+  entries = groups.map((name, size) => {
+    noun = if size == 1 { "taxon" } else { "taxa" }
+    "\"{name}\" ({size} {noun})"
+  })
+
+  "outside the base count: {entries.join(", ")}"
+}
+
+// A mistyped group looks like any other that wasn't chosen, so the lab is told of them all.
+fn note_outside_groups(percentages: Percentages) {
+  claim if every taxon in percentages.taxa { percentages.chosen_groups.has(taxon.group) } {
+    note never called
+  } else {
+    note(describe_outside(percentages.outside_groups())) called and note.calls.size == 1
+  }
+
+  groups = percentages.outside_groups()
+  if not groups.is_empty() { note(describe_outside(groups)) }
+}
+
 // Returns the exit code for a run that goes on to make its output.
 fn flag_reversals(dating: Dating?) -> u8 {
   claim if dating?.outcome is some(:reversed(pairs)) {
@@ -92,8 +113,11 @@ fn flag_reversals(dating: Dating?) -> u8 {
   )
 }
 
+fn note(message: Str) { Log.line("pollen: {system.unquoted_line(message)}") }
+
 fn report(failure: Failure, message: Str) -> u8 {
-  io.report(failure.exit_code, "pollen: {system.unquoted_line(message)}")
+  note(message)
+  failure.exit_code
 }
 
 fn would_overwrite_input(options: Options) -> Bool {
@@ -112,6 +136,13 @@ fn run(options: Options) -> u8 {
     options.dates is none or any read_dating returned dating { flag_reversals(dating) returned _ }
   }
 
+  // The groups that are left out are named first.
+  claim before io.save_or_print(_, _) {
+    any read_percentages returned found { note_outside_groups(found) returned _ }
+  }
+
+  claim before flag_reversals(_) { note_outside_groups returned _ }
+
   // Reversed dates never pass as a clean run.
   claim every read_dating returned dating {
     if dating.outcome is :reversed(_) { fails or result != 0 }
@@ -128,6 +159,7 @@ fn run(options: Options) -> u8 {
   }
 
   core_zones = zones.cut(tree, zone_count)
+  note_outside_groups(percentages)
   exit_code = flag_reversals(dating)
   ages = dating?.age_model()
   output = match options.make {

@@ -18,6 +18,7 @@ const pond_dates = """
   """
 
 const pond_command = "pond.csv -s Trees -s Herbs"
+const aquatics_note = "pollen: outside the base count: \"Aquatics\" (1 taxon)\n"
 
 fn with_pond(scene: fn()) {
   scenarios.run(
@@ -42,8 +43,10 @@ test "percentages are printed or saved" with scenarios {
 
     """
   with_pond(() => {
-    expect run_command("{pond_command} --make percentages") == CommandResult { stdout: expected }
-    expect run_command("{pond_command} --make percentages -o out.csv") == CommandResult {}
+    expect run_command("{pond_command} --make percentages")
+      == CommandResult { stdout: expected, stderr: aquatics_note }
+    expect run_command("{pond_command} --make percentages -o out.csv")
+      == CommandResult { stderr: aquatics_note }
     expect read_file("out.csv") == expected
   })
 }
@@ -110,6 +113,16 @@ test "exactly the groups that are left out are named, first and in the file's or
   })
 }
 
+test "the groups that are left out stay on one line, however long or odd their names"
+    with scenarios {
+  long_name = "Algae".repeat(1000)
+  with_pond(() => {
+    write_file("c.csv", "taxon,group,1,2\na,In,1,1\nb,{long_name},1,1\nc,\"Wet\nherbs\",1,1")
+    expect run_command("c.csv -s In --make zones").stderr
+      == "pollen: outside the base count: \"{long_name}\" (1 taxon), \"Wet\\x0aherbs\" (1 taxon)\n"
+  })
+}
+
 test "a doubled or no-break space doesn't take a row out of its group" with scenarios {
   meadow = """
     taxon,group,0,8
@@ -156,10 +169,11 @@ test "zones are listed from the top, and numbered from the bottom" with scenario
   with_pond(() => {
     expect run_command("{pond_command} --make zones") == CommandResult {
       stdout: "{header}\n2,10,20,,,2,Pinus–Poaceae\n1,30,40,,,2,Poaceae–Pinus\n",
+      stderr: aquatics_note,
     }
 
     expect run_command("{pond_command} --make zones -z 1")
-      == CommandResult { stdout: "{header}\n1,10,40,,,4,Pinus–Poaceae\n" }
+      == CommandResult { stdout: "{header}\n1,10,40,,,4,Pinus–Poaceae\n", stderr: aquatics_note }
     expect run_command("{pond_command} -z 5") == refusal(2, "can't make 5 zones from 4 samples")
     expect run_command("{pond_command} -z 0").exit_code == 2
   })
@@ -193,7 +207,7 @@ const fen = """
 fn draw_fen(options: Str) -> Text {
   write_file("fen.csv", fen)
   ended = run_command("fen.csv -s Trees -s Herbs {options}")
-  expect (ended.exit_code, ended.stderr) == (0, "")
+  expect (ended.exit_code, ended.stderr) == (0, aquatics_note)
   ended.stdout
 }
 
@@ -282,18 +296,18 @@ test "dates that run backward are flagged, and give no ages" with scenarios {
   with_pond(() => {
     undated = run_command(command).stdout
     expect run_command("{command} -d dates.csv")
-      == CommandResult { exit_code: 3, stdout: undated, stderr: reversal_warning }
+      == CommandResult { exit_code: 3, stdout: undated, stderr: aquatics_note + reversal_warning }
   })
 }
 
 test "the diagram has an age axis only once the dates are in order" with scenarios {
   with_pond(() => {
     flagged = run_command("{pond_command} -d dates.csv")
-    expect (flagged.exit_code, flagged.stderr) == (3, reversal_warning)
+    expect (flagged.exit_code, flagged.stderr) == (3, aquatics_note + reversal_warning)
     expect flagged.stdout.ends_with("</svg>\n") and not flagged.stdout.contains("Age (")
 
     mended = run_command("{pond_command} -d dates.csv --reject B --age-unit varves")
-    expect (mended.exit_code, mended.stderr) == (0, "")
+    expect (mended.exit_code, mended.stderr) == (0, aquatics_note)
     expect mended.stdout.contains("Age (varves)")
   })
 }
@@ -313,7 +327,7 @@ test "every reversal is named, on standard error and in the diagram" with scenar
     ended = run_command("{pond_command} -d dates.csv")
     expect ended.exit_code == 3
     expect ended.stderr.starts_with(
-      "pollen: {pairs[0]}\npollen: {pairs[1]}\npollen: {pairs[2]}\npollen: the dates"
+      "{aquatics_note}pollen: {pairs[0]}\npollen: {pairs[1]}\npollen: {pairs[2]}\npollen: the dates"
     )
     expect labels(ended.stdout, "warning")[1..] == pairs.map(pair => "{pair}.")
     expect shapes(ended.stdout, "flagged-marker").map(marker => marker[0].y).sorted_by(y => y)
@@ -333,7 +347,7 @@ test "a date that's far too young is flagged with every date that it contradicts
     ended = run_command("{pond_command} -d dates.csv")
     expect labels(ended.stdout, "accepted") == ["A: 100"]
     expect labels(ended.stdout, "flagged").sorted() == ["B: 2000", "C: 3000", "D: 400"]
-    expect ended.stderr.lines()[..2] == [
+    expect ended.stderr.lines()[1..3] == [
       "pollen: D (age 400 at 40 cm) is younger than C (age 3000 at 30 cm) above it",
       "pollen: D (age 400 at 40 cm) is younger than B (age 2000 at 20 cm) above it",
     ]
@@ -344,7 +358,7 @@ test "rejecting the bad date brings the ages back" with scenarios {
   command = "{pond_command} -d dates.csv --reject B"
   with_pond(() => {
     ended = run_command("{command} --make zones")
-    expect (ended.exit_code, ended.stderr) == (0, "")
+    expect (ended.exit_code, ended.stderr) == (0, aquatics_note)
     expect ended.stdout.lines()[1..]
       == ["2,10,20,1000,2000,2,Pinus–Poaceae", "1,30,40,3000,,2,Poaceae–Pinus"]
     expect run_command("{command} --make percentages").stdout.lines()[2] == "20,2000,100,80,2,20"
@@ -387,6 +401,11 @@ test "a damaged file is drawn or refused, and never causes a crash" (position: u
     ended = run_command("{pond_command} -d dates.csv")
     expect ended.exit_code <= 3
     expect ended.stdout.ends_with("</svg>\n") == (ended.exit_code is 0 | 3)
-    expect ended.stderr.is_empty() == (ended.exit_code == 0)
+
+    // Only a run that makes its output may name groups, and a clean run says nothing else.
+    lines = ended.stderr.lines()
+    notes = lines.count(line => line.starts_with("pollen: outside the base count: "))
+    expect notes <= if ended.exit_code is 0 | 3 { 1 } else { 0 }
+    expect (lines.size == notes) == (ended.exit_code == 0)
   })
 }

@@ -157,3 +157,23 @@ pub fn Percentages.taxa_in_base(self) -> List<Int> {
   prove positions == range_list(0, @taxa.size)
   positions.filter(i => @chosen_groups.has(@taxa[i].group))
 }
+
+// Counts the taxa of each group that isn't chosen, in the order that the file first names them.
+pub fn Percentages.outside_groups(self) -> Map<Text, Int> {
+  claim every taxon in @taxa {
+    result.has(taxon.group) == not @chosen_groups.has(taxon.group)
+  }
+
+  claim every group, size in result {
+    not @chosen_groups.has(group)
+      and size >= 1
+      and size == @taxa.count(taxon => taxon.group == group)
+  }
+
+  var sizes = Map<Text, Int>()
+  for taxon in @taxa {
+    if not @chosen_groups.has(taxon.group) { sizes.increment(taxon.group) }
+  }
+
+  sizes
+}
