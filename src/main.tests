@@ -377,6 +377,63 @@ test "a mistake in a file is reported, and nothing is saved" with scenarios {
   })
 }
 
+const doubt = "is doubtful, since the point may mark thousands"
+
+test "a count whose point may mark thousands is refused in any file" with scenarios {
+  text = "taxon_group_0_8\nPinus_Trees_1.200_900\nBetula_Trees_300_100\n"
+  separator = each(",", ";", "\t", "|")
+  advice = "write 1200 if it does, and otherwise at most 2 places, as in 1.20"
+  with_pond(() => {
+    write_file("c.csv", text.replace("_", separator))
+    expect run_command("c.csv -s Trees --make percentages")
+      == refusal(1, "c.csv:2: \"1.200\" {doubt}: {advice}")
+  })
+}
+
+test "a depth whose point may mark thousands is refused between semicolons" with scenarios {
+  with_pond(() => {
+    write_file(
+      "c.csv",
+      "taxon;group;980;990;1.000;1.010\nPinus;Trees;90;80;20;10\nBetula;Trees;10;20;80;90\n",
+    )
+    expect run_command("c.csv -s Trees --make percentages -o out")
+      == refusal(1, "c.csv:1: \"1.000\" {doubt}: write 1000 if it does, and otherwise 1.0000")
+    expect read_file("out") is none
+  })
+}
+
+test "a date's doubtful depth is refused too, even if the date is rejected" with scenarios {
+  options = each("", "--reject Base")
+  with_pond(() => {
+    write_file("c.csv", "taxon,group,0,1000\nPinus,Trees,90,10\nBetula,Trees,10,90\n")
+    write_file("d.csv", "label;depth;age\nTop;0;0\nBase;1.050;10500\n")
+    expect run_command("c.csv -s Trees -d d.csv --make percentages {options}")
+      == refusal(1, "d.csv:3: \"1.050\" {doubt}: write 1050 if it does, and otherwise 1.0500")
+  })
+}
+
+test "other points are decimal points, and an ignored column isn't judged" with scenarios {
+  expected = """
+    depth,age,base count,Pinus,Betula
+    0.125,100,2,25,75
+    1.125,200,4,30,70
+    2.125,300,1500,80,20
+
+    """
+  with_pond(() => {
+    write_file(
+      "c.csv",
+      "taxon,group,0.125,1.125,2.125\nPinus,Trees,0.500,1.20,1200\nBetula,Trees,1.5,2.8,300\n",
+    )
+    write_file(
+      "d.csv",
+      "label;depth;age;error\nA;0.125;100;20\nB;2.1250;300;30\nC;1000.125;40000;1.200\n",
+    )
+    expect run_command("c.csv -s Trees -d d.csv --make percentages")
+      == CommandResult { stdout: expected }
+  })
+}
+
 test "a wrong command is refused" with scenarios {
   with_pond(() => {
     expect run_command("pond.csv").exit_code == 2
