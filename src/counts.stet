@@ -1,6 +1,7 @@
 // The lab's counts: a row for each taxon (a type of plant), and a column for each depth.
+import csv { Separator }
 import unicode
-import ./sheet { Mistake, Row }
+import ./sheet { Mistake, Row, is_doubtful }
 
 pub type Centimeters = Decimal(3)
 pub type Grains = Decimal(2)  // A broken grain is counted as a fraction.
@@ -23,13 +24,19 @@ const label_columns = 2  // The taxon and its group come before the depths.
 
 pub fn depth_text(depth: Centimeters) -> Text { depth.text().without_trailing_zeros() }
 
-pub fn parse_depth(row: Row, cell: Str) -> Depth {
+pub spec fn is_depth_in(depth: Depth, cell: Str, separator: Separator) -> Bool {
+  Centimeters.read(cell) == depth and not (separator == ';' and is_doubtful(cell))
+}
+
+pub fn parse_depth(row: Row, cell: Str, separator: Separator) -> Depth {
+  claim if succeeds { is_depth_in(result, cell, separator) }
+
   if Centimeters.read(cell) is some(number) and Depth.of(number) is some(depth) { return depth }
   fail row.mistake("\"{cell}\" isn't a depth: expected up to a billion cm, to at most 3 places")
 }
 
 spec fn is_count_in(count: Count, cell: Str) -> Bool {
-  if cell.is_empty() { count == 0 } else { Grains.read(cell) == count }
+  if cell.is_empty() { count == 0 } else { Grains.read(cell) == count and not is_doubtful(cell) }
 }
 
 fn parse_count(row: Row, cell: Str) -> Count {
@@ -71,21 +78,27 @@ fn parse_taxa(rows: [Row]) -> List<Taxon> {
 }
 
 // Whether a sample has exactly the depth and the counts that are written in one column.
-spec fn is_column(sample: Sample, header: Row, rows: [Row], column: Int) -> Bool {
+spec fn is_column(
+  sample: Sample,
+  header: Row,
+  rows: [Row],
+  column: Int,
+  separator: Separator,
+) -> Bool {
   opaque
   header.cells.get(column) is some(heading)
-    and Centimeters.read(heading) == sample.depth
+    and is_depth_in(sample.depth, heading, separator)
     and sample.counts.size == rows.size
     and every i, row in rows {
       row.cells.get(column) is some(cell) and is_count_in(sample.counts[i], cell)
     }
 }
 
-fn parse_sample(header: Row, rows: [Row], column: Int) -> Sample {
+fn parse_sample(header: Row, rows: [Row], column: Int, separator: Separator) -> Sample {
   require 0 <= column < header.cells.size, every row in rows { column < row.cells.size }
-  claim if succeeds { is_column(result, header, rows, column) }
+  claim if succeeds { is_column(result, header, rows, column, separator) }
 
-  depth = parse_depth(header, header.cells[column])
+  depth = parse_depth(header, header.cells[column], separator)
   Sample { depth, counts: rows.map(row => parse_count(row, row.cells[column])) }
 }
 
@@ -99,12 +112,12 @@ pub fn parse(text: Str) -> Core {
   claim if succeeds and sheet.parse(text) returns source {
     result.samples.size == source.header.cells.size - 2 and every sample in result.samples {
       any column in 2..source.header.cells.size {
-        is_column(sample, source.header, source.rows, column)
+        is_column(sample, source.header, source.rows, column, source.separator)
       }
     }
   }
 
-  sheet.Sheet { header, rows } = sheet.parse(text)
+  sheet.Sheet { header, rows, separator } = sheet.parse(text)
   if not header.starts_with(["taxon", "group"]) {
     fail header.mistake("expected the columns taxon and group, and then one for each depth")
   }
@@ -115,9 +128,11 @@ pub fn parse(text: Str) -> Core {
   var samples = List<Sample>()
   for column in label_columns..header.cells.size {
     invariant samples.size == column - label_columns
-    invariant every i, sample in samples { is_column(sample, header, rows, i + label_columns) }
+    invariant every i, sample in samples {
+      is_column(sample, header, rows, i + label_columns, separator)
+    }
 
-    samples.push(parse_sample(header, rows, column))
+    samples.push(parse_sample(header, rows, column, separator))
   }
 
   if samples.size < 2 { fail header.mistake("a core needs at least two depths") }

@@ -168,12 +168,12 @@ pub fn parse(text: Str) -> List<Date> {
     result.size == source.rows.size and every i, row in source.rows {
       row.cells.size >= 3
         and result[i].label == row.cells[0]
-        and counts.Centimeters.read(row.cells[1]) == result[i].depth
+        and counts.is_depth_in(result[i].depth, row.cells[1], source.separator)
         and row.cells[2].to_int() == result[i].age
     }
   }
 
-  sheet.Sheet { header, rows } = sheet.parse(text)
+  sheet.Sheet { header, rows, separator } = sheet.parse(text)
   if not header.starts_with(["label", "depth", "age"]) {
     fail header.mistake("expected the columns label, depth and age")
   }
@@ -185,7 +185,7 @@ pub fn parse(text: Str) -> List<Date> {
     if not labels.add(label) { fail row.mistake("{label} is listed twice") }
     dates.push(Date {
       label,
-      depth: parse_depth(row, row.cells[1]),
+      depth: parse_depth(row, row.cells[1], separator),
       age: parse_age(row, row.cells[2]),
     })
   }

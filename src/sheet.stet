@@ -7,13 +7,24 @@ pub data Mistake { line: Int? = none, message: Text }
 
 pub data Row { line: Int, cells: List<Text> }
 
-pub data Sheet { header: Row, rows: List<Row> }
+pub data Sheet { header: Row, rows: List<Row>, separator: csv.Separator }
 
 pub fn Row.mistake(self, message: Str) -> Mistake { Mistake { line: @line, message } }
 
 // Whether a header's first columns have these names, in any case.
 pub fn Row.starts_with(self, names: [Text]) -> Bool {
   @cells.first_items(names.size).map(cell => cell.lower_ascii()) == names
+}
+
+// Whether the point in a number may mark thousands, as in 1.200.
+pub fn is_doubtful(cell: Str) -> Bool {
+  start = if cell.starts_with("+") or cell.starts_with("-") { 1 } else { 0 }
+  point = cell.size - 4
+  1 <= point - start <= 3
+    and cell[start] != '0'
+    and cell[point] == '.'
+    and cell.bytes[start..point].all(byte => byte.is_digit())
+    and cell.bytes[point + 1..].all(byte => byte.is_digit())
 }
 
 // Quoted text is hidden from the guess, which could take the lines inside it for rows.
@@ -32,7 +43,8 @@ pub fn parse(text: Str) -> Sheet {
     every row in result.rows { row.cells.size == result.header.cells.size }
   }
 
-  var reader = csv.reader(text, separator_of(text)), rows = List<Row>()
+  separator = separator_of(text)
+  var reader = csv.reader(text, separator), rows = List<Row>()
   loop {
     has_row = reader.next() catch e { fail Mistake { line: e.line, message: "{e.kind.message()}" } }
     if not has_row { break }
@@ -48,5 +60,5 @@ pub fn parse(text: Str) -> Sheet {
     }
   }
 
-  Sheet { header, rows }
+  Sheet { header, rows, separator }
 }
