@@ -1,9 +1,7 @@
 # Notes
 
 ## Open questions
-- **Can a point in a number mark thousands?** For now it's always a decimal point, even between
-  semicolons, so a count or depth that a spreadsheet saved as `1.200` is 1.2. Refusing that form
-  would also refuse real depths such as 1.125.
+None.
 
 ## Rules that must always hold
 1. Only the plant groups that we chose enter a sample's base count, and every percentage is a count
@@ -15,6 +13,7 @@
 6. A mistake in our files is reported, and never drawn as if it were data.
 7. Before any output is made, we're told of every group that's outside the base count, and of no group
    that's in it.
+8. No doubtful count, and no doubtful depth between semicolons, is ever used as data.
 
 ## Other rules
 - Depths and dates may come in any order. A core needs two depths, and a dates file needs two dates
@@ -29,6 +28,8 @@
 - A file that isn't UTF-8 counts as one that can't be read. If an option that takes one value is
   repeated, the last is used.
 - Counts have at most 2 decimal places and depths 3. No count, depth or age is beyond a billion.
+- A doubtful depth between semicolons is refused even in a date that's rejected. A file may also have
+  bars (`|`) between its cells, and is then read like one with commas.
 - Two dates at one depth are refused unless one is rejected. Equal ages at different depths are fine.
 - Columns after `age` in the dates file, such as errors, are ignored. A reversal of one year is flagged.
 - A flagged date is paired with the oldest date above it. If it's only too old, and no pair names

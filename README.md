@@ -49,6 +49,14 @@ The **dates** are optional. Ages are whole years before the present, already cal
     Top,0,-70
     HM-1,62,1040
 
+A number such as `1.200` is **doubtful**, since its point may mark thousands. That's any number that,
+after any sign, has one to three digits that don't start with 0, a point, and exactly three digits.
+- A doubtful count is refused in any file. Write `1200` or `1.2`.
+- A doubtful depth is refused in a counts or dates file that has semicolons between its cells. For
+  `1.125`, write `1125` or `1.1250`.
+- With commas or tabs, a doubtful depth stays a decimal, so `1.000` is read as 1 cm with no warning.
+  Save such files without thousands marks.
+
 If a date is younger than one above it, both are named on standard error and in red on the diagram,
 and no ages are given. Leave the bad one out with `--reject LABEL`. To see this, run the example
 without its `--reject`.

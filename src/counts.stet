@@ -24,6 +24,12 @@ const label_columns = 2  // The taxon and its group come before the depths.
 
 pub fn depth_text(depth: Centimeters) -> Text { depth.text().without_trailing_zeros() }
 
+// `decimal` says how to write the cell if its point is a decimal point.
+fn doubtful_number(row: Row, cell: Str, decimal: Str) -> Mistake {
+  advice = "write {cell.replace(".", "")} if it does, and otherwise {decimal}"
+  row.mistake("\"{cell}\" is doubtful, since the point may mark thousands: {advice}")
+}
+
 pub spec fn is_depth_in(depth: Depth, cell: Str, separator: Separator) -> Bool {
   Centimeters.read(cell) == depth and not (separator == ';' and is_doubtful(cell))
 }
@@ -31,6 +37,8 @@ pub spec fn is_depth_in(depth: Depth, cell: Str, separator: Separator) -> Bool {
 pub fn parse_depth(row: Row, cell: Str, separator: Separator) -> Depth {
   claim if succeeds { is_depth_in(result, cell, separator) }
 
+  // Spreadsheets put semicolons between cells in the countries where a point marks thousands.
+  if separator == ';' and is_doubtful(cell) { fail doubtful_number(row, cell, "{cell}0") }
   if Centimeters.read(cell) is some(number) and Depth.of(number) is some(depth) { return depth }
   fail row.mistake("\"{cell}\" isn't a depth: expected up to a billion cm, to at most 3 places")
 }
@@ -43,6 +51,10 @@ fn parse_count(row: Row, cell: Str) -> Count {
   claim if succeeds { is_count_in(result, cell) }
 
   if cell.is_empty() { return 0 }
+  if is_doubtful(cell) {
+    fail doubtful_number(row, cell, "at most 2 places, as in {cell[..cell.size - 1]}")
+  }
+
   if Grains.read(cell) is some(number) and Count.of(number) is some(count) { return count }
   fail row.mistake("\"{cell}\" isn't a count: expected 0 to a billion, to at most 2 places")
 }

@@ -12,11 +12,20 @@ test "any sound file is read back exactly, and is refused only for its depths" (
   columns: List<Column>,
 ) {
   separator = each(",", ";", "\t")
+  fourth_place = each("", "0")
   text = """
-    taxon|group{columns.map(column => "|{column.depth}").join("")}
+    taxon|group{columns.map(column => "|{column.depth}{fourth_place}").join("")}
     "Pinus, cf. P. mugo; broken"|Trees{columns.map(column => "|{column.pine}").join("")}
     Poaceae|Herbs{columns.map(column => "|{column.grass}").join("")}
     """.replace("|", separator)
+
+  has_doubtful_depth = separator == ";"
+    and fourth_place.is_empty()
+    and columns.any(column => 1 <= column.depth < 1000 or -1000 < column.depth <= -1)
+  if has_doubtful_depth {
+    expect parse(text) fails Mistake { line: 1, message } and message.contains("may mark thousands")
+    return
+  }
 
   if columns.size < 2 or Set.of(columns.map(column => column.depth)).size < columns.size {
     expect parse(text) fails Mistake { line: 1, .. }
@@ -42,6 +51,12 @@ test "a bad count is refused, and never rounded" {
   cell = each("-1", "x", "1e-3", "0.125", "1000000000.01", "99999999999999999999")
   expect complaint("taxon,group,1,2\nPinus,Trees,1,{cell}")
     == "2: \"{cell}\" isn't a count: expected 0 to a billion, to at most 2 places"
+}
+
+test "a doubtful count is called doubtful even if it's no good as a decimal" {
+  cell = each("1.125", "+12.345", "-1.200", "999.999")
+  expect complaint("taxon,group,1,2\nPinus,Trees,1,\" {cell} \"")
+    .starts_with("2: \"{cell}\" is doubtful")
 }
 
 test "a decimal comma is refused, and never read as two counts" {

@@ -61,6 +61,11 @@ test "mistakes in the dates are refused" {
   }
 }
 
+test "a date's depth has a decimal point unless the cells are between semicolons" {
+  text = "label_depth_age\n\"a; b\"_1.050_7".replace("_", each(",", "\t", "|"))
+  expect parse(text) == [Date { label: "a; b", depth: 1.05, age: 7 }]
+}
+
 test "ages are interpolated between dates, and not beyond them" {
   model = dating("a,10,-50 b,20,150 c,25,150 d,55,1150").age_model() else panic("they're in order")
   depths: List<Depth> = [9.999, 10, 15, 22, 27, 55, 55.001]
