@@ -179,6 +179,22 @@ test "zones are listed from the top, and numbered from the bottom" with scenario
   })
 }
 
+test "of two merges that cost the same, the shallower goes first" with scenarios {
+  expected = """
+    zone,top depth,bottom depth,top age,bottom age,samples,leading taxa
+    2,1,2,,,2,Betula–Alnus
+    1,3,3,,,1,Carpinus–Alnus
+
+    """
+  with_pond(() => {
+    write_file(
+      "c.csv",
+      "taxon,group,1,2,3\nAlnus,Trees,10,27,15\nBetula,Trees,27,15,10\nCarpinus,Trees,15,10,27\n",
+    )
+    expect run_command("c.csv -s Trees -z 2 --make zones") == CommandResult { stdout: expected }
+  })
+}
+
 test "the diagram draws the zones that the table lists" with scenarios {
   command = "{pond_command} {each("", "-z 1", "-z 3", "-z 4")}"
   with_pond(() => {
