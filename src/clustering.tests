@@ -45,3 +45,46 @@ test "each merge is the cheapest between neighbors" (first: [u8; 3], rest: List<
 
   expect runs == [points]
 }
+
+// Returns the first merge of samples on a line, whose neighbors cost these amounts to join.
+fn first_merge(costs: [F64], unit: F64) -> Int {
+  var points: List<List<F64>> = [[0.0]]
+  for i, cost in costs { points.push([points[i][0] + (2.0 * cost * unit).sqrt()]) }
+  merge_neighbors(points).merges[0].upper
+}
+
+test "a tie reaches a billionth above the lowest cost, however small that is" {
+  unit = each(1e-13, 1.0, 1e4)
+  expect first_merge([1.0 + 0.99e-9, 1.0], unit) == 0
+  expect first_merge([1.0 + 1.01e-9, 1.0], unit) == 1
+  expect first_merge([1.0, 0.0, 0.0], unit) == 1
+
+  // Being close to a cost that ties isn't enough.
+  expect first_merge([1.0 + 1.6e-9, 1.0 + 0.8e-9, 5.0, 1.0], unit) == 1
+}
+
+// With so few values, many merges tie.
+type Tenths = Int where 0 <= it <= 3
+type GridPoints = List<[Tenths; 3]> where 1 <= it.size <= 60
+
+// Ward's cost, in whole numbers up to one last division, so that equal costs come out equal.
+fn exact_cost(a: [[Tenths; 3]], b: [[Tenths; 3]]) -> F64 {
+  var total = 0
+  for axis in 0..3 {
+    total += (b.size * a.sum(point => point[axis]) - a.size * b.sum(point => point[axis])).pow(2)
+  }
+
+  F64(total) / F64(a.size * b.size * (a.size + b.size))
+}
+
+test "rounding never decides between merges that tie" (grid: GridPoints) {
+  points = grid.map(point => point.map(tenths => F64(tenths) / 10.0))
+  var runs: List<List<[Tenths; 3]>> = grid.map(point => [point])
+  for merge in merge_neighbors(points).merges {
+    costs = List.filled_by(runs.size - 1, i => exact_cost(runs[i], runs[i + 1]))
+    lowest = costs.min() else panic("a merge has two runs to join")
+    expect costs.find_where(cost => cost <= lowest * 1.000000001) == merge.upper
+    lower = runs.remove(merge.upper + 1)
+    runs[merge.upper].append(lower)
+  }
+}

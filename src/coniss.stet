@@ -43,20 +43,30 @@ pub spec fn runs_after(points: [List<F64>], merges: [Merge]) -> [Run] {
   runs.without(at + 1).with_item_at(at, joined(runs[at], runs[at + 1]))
 }
 
-// Whether the merge has its pair's cost, no pair above is as cheap, and no pair below is cheaper.
-spec fn is_cheapest(merge: Merge, runs: [Run]) -> Bool {
-  merge.upper + 1 < runs.size and every i in 0..runs.size - 1 {
-    cost = cost_of(runs[i], runs[i + 1])
-    if i == merge.upper {
-      identical(cost, merge.cost)
-    } else if i < merge.upper {
-      not (cost <= merge.cost)
-    } else {
-      not (cost < merge.cost)
-    }
+// What it would cost to join each run to the one below it.
+pub spec fn pair_costs(runs: [Run]) -> [F64] {
+  range_list(0, runs.size - 1).map(i => cost_of(runs[i], runs[i + 1]))
+}
+
+// Whether a cost is the lowest, or exceeds it by no more than a billionth of it.
+spec fn ties(cost: F64, lowest: F64) -> Bool {
+  identical(cost, lowest) or cost - lowest <= lowest / 1e9
+}
+
+// Whether the pair at `upper` ties for the lowest cost, and no pair above it does.
+pub spec fn is_shallowest_tie(upper: Int, costs: [F64]) -> Bool {
+  0 <= upper < costs.size and any lowest in costs {
+    (every cost in costs { not (cost < lowest) })
+      and ties(costs[upper], lowest)
+      and every cost in costs[..upper] { not ties(cost, lowest) }
   }
 }
 
+spec fn is_next(merge: Merge, runs: [Run]) -> Bool {
+  costs = pair_costs(runs)
+  is_shallowest_tie(merge.upper, costs) and identical(merge.cost, costs[merge.upper])
+}
+
 pub spec fn is_coniss(merges: [Merge], points: [List<F64>]) -> Bool {
-  every step, merge in merges { is_cheapest(merge, runs_after(points, merges[..step])) }
+  every step, merge in merges { is_next(merge, runs_after(points, merges[..step])) }
 }
