@@ -7,7 +7,7 @@ None.
 1. Only the plant groups that we chose enter a sample's base count, and every percentage is a count
    over that base.
 2. Every zone is an unbroken run of depths, and every sample is in exactly one zone.
-3. Each merge joins the two neighbors that are most alike.
+3. Each merge joins the shallowest of the neighboring pairs that tie for the lowest cost.
 4. All silhouettes use the same width per percent, and none is cut off or runs into the next.
 5. Dates that run backward with depth are flagged, and no age is ever worked out from them.
 6. A mistake in our files is reported, and never drawn as if it were data.
@@ -37,8 +37,8 @@ None.
 - Ages aren't extrapolated. A date above or below all the samples gives ages, but has no marker.
 - Groups in the base count are drawn first. Otherwise groups and taxa keep the file's order.
 - A panel widens to fit its taxon, even past 100%. A taxon that's never found gets an empty panel.
-- When merges tie, the shallower goes first. Costs come from percentages cut to 4 places, in floating
-  point, so rounding can decide between two that are equal on paper.
+- A merge's cost ties with the lowest if it exceeds it by no more than a billionth of the lowest.
+  Costs come from percentages cut to 4 places.
 - "Most similar" means CONISS (Grimm 1987), on the square roots of the proportions of all the plants
   in the base count.
 - Unless the lab gives one, the number of zones is the one that's furthest ahead of the broken-stick

@@ -44,7 +44,20 @@ fn Cluster.absorb(edit self, other: Cluster) {
   for i, value in other.mean { @mean[i] += (value - @mean[i]) * weight }
 }
 
-// `points` has the coordinates of each sample, from the top down. A tie goes to the shallower pair.
+// Returns the shallowest pair whose cost is within a billionth of the lowest. Costs that are equal
+// on paper can differ by their rounding.
+fn next_pair(costs: [F64]) -> Int? {
+  claim if result is some(upper) {
+    coniss.is_shallowest_tie(upper, costs)
+  } else {
+    costs.is_empty()
+  }
+
+  lowest = try costs.min()
+  costs.find_where(cost => cost - lowest <= lowest / 1e9) else panic("the lowest ties with itself")
+}
+
+// `points` has the coordinates of each sample, from the top down.
 fn merge_neighbors(points: [List<F64>]) -> Tree {
   require not points.is_empty()
   claim result.sample_count() == points.size
@@ -53,7 +66,7 @@ fn merge_neighbors(points: [List<F64>]) -> Tree {
   var clusters = points.map(point => Cluster { sample_count: 1.0, mean: point })
   var costs = List.filled_by(points.size - 1, i => merge_cost(clusters[i], clusters[i + 1]))
   var merges = List<Merge>()
-  while costs.find_min_by(cost => cost) is some(upper) {
+  while next_pair(costs) is some(upper) {
     invariant merges.size + costs.size == points.size - 1
     invariant every step, merge in merges { merge.upper < points.size - 1 - step }
     invariant clusters.size == costs.size + 1

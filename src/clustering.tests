@@ -38,7 +38,7 @@ test "each merge is the cheapest between neighbors" (first: [u8; 3], rest: List<
     })
 
     expect (merge.cost - increases[merge.upper]).abs() < 1e-6
-    expect increases.all(increase => merge.cost < increase + 1e-6)
+    expect increases.all(increase => merge.cost < increase * 1.000000001 + 1e-6)
     lower = runs.remove(merge.upper + 1)
     runs[merge.upper].append(lower)
   }
