@@ -70,14 +70,20 @@ without its `--reject`.
 
 ## What's proved
 - **Reading.** If a file is accepted, every count, depth and age is the number in its cell, and stays
-  with its own plant or label. Splitting a file into cells is only tested, and so is accepting a
-  sound one.
+  with its own plant or label. No count in it is doubtful, and nor is a depth between semicolons.
+  Telling which numbers are doubtful, finding a file's separator, splitting it into cells and
+  accepting a sound file are only tested.
 - **The base count.** The groups that you name are chosen, and no others. An unknown name is
   refused. A sample's base count is the total of the chosen groups, whatever the other groups hold.
-  Each percentage is its count over that base, rounded down to four places.
-- **The tree.** Each merge joins the neighbors that cost least to join, judged by the chosen groups'
-  plants alone, and a tie goes to the shallower pair. The cost is the formula in src/coniss.stet,
-  with its floating-point rounding. That this is the rise in the sum of squares is only tested.
+  Each percentage is its count over that base, rounded down to four places. That names match
+  whatever their case and spacing is only tested.
+- **Groups left out.** Exactly the groups outside the base count are found, each with its number of
+  taxa. They're reported before any reversed dates or output, and there's no report if there are none.
+  The line's wording and order, and that it reaches standard error, are only tested.
+- **The tree.** Each merge joins the shallowest pair of neighbors whose cost is within a billionth of
+  the lowest, judged by the chosen groups' plants alone. The cost is the formula in src/coniss.stet,
+  with its floating-point rounding. That this is the rise in the sum of squares is only tested, and so
+  is that costs which are equal on paper tie.
 - **The zones** are the clusters that are left when the tree's last merges are undone. They're
   unbroken runs of samples, there are as many as were asked for, and each sample is in exactly one.
 - **The panels.** Each plant has exactly one, in its own group. The width worked out for every
