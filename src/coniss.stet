@@ -44,7 +44,7 @@ pub spec fn runs_after(points: [List<F64>], merges: [Merge]) -> [Run] {
 }
 
 // What it would cost to join each run to the one below it.
-pub spec fn pair_costs(runs: [Run]) -> [F64] {
+spec fn pair_costs(runs: [Run]) -> [F64] {
   range_list(0, runs.size - 1).map(i => cost_of(runs[i], runs[i + 1]))
 }
 
