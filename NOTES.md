@@ -14,12 +14,16 @@ None.
 7. Before any output is made, we're told of every group that's outside the base count, and of no group
    that's in it.
 8. No doubtful count, and no doubtful depth between semicolons, is ever used as data.
+9. Every grain in a sample's base count is in exactly one silhouette, its taxon's own or its group's
+   pool, and in exactly one band of any summary.
+10. Choosing what's drawn never changes a base count, a taxon's percentage, an age or a zone.
+11. Pools and bands have the same width per percent as every other silhouette.
 
 ## Other rules
 - Depths and dates may come in any order. A core needs two depths, and a dates file needs two dates
   that aren't rejected.
 - A depth, a taxon or a date's label that's listed twice is refused. When the names of taxa or groups
-  are compared, in the file or from `--sum`, case is ignored, and any run of white space (no-break
+  are compared, in the file or from an option, case is ignored, and any run of white space (no-break
   spaces too) counts as one space. Neither holds for labels.
 - A name is shown as the file first spells it.
 - The line that names the groups outside the base count keeps the file's order, and comes before any
@@ -36,7 +40,16 @@ None.
   it yet, it's paired with the youngest below it. Other backward pairs aren't listed.
 - Ages aren't extrapolated. A date above or below all the samples gives ages, but has no marker.
 - Groups in the base count are drawn first. Otherwise groups and taxa keep the file's order.
-- A panel widens to fit its taxon, even past 100%. A taxon that's never found gets an empty panel.
+- A panel widens to fit its taxon, even past 100%. If a taxon that's never found has its own curve, as
+  it does at `--min 0`, its panel is empty.
+- A name that's given to both `--show` and `--hide` is refused before any file is read, so it exits
+  with 2 even if it's also unknown.
+- A pool is left out only if it has no grains. One whose percentages all round to 0 is still drawn.
+- The caption that counts the taxa with their own curves includes those outside the base count, and
+  has the same wording for any number.
+- A group of the base count that's never found still has its `Total` column and its line in the key.
+- The summary's key is under its panel, and lists the bands in order. The colors repeat after eight
+  groups, for bands as for silhouettes.
 - A merge's cost ties with the lowest if it exceeds it by no more than a billionth of the lowest.
   Costs come from percentages cut to 4 places.
 - "Most similar" means CONISS (Grimm 1987), on the square roots of the proportions of all the plants
