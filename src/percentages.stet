@@ -4,8 +4,8 @@ import ./sheet { Mistake }
 
 pub type Percent = Decimal(4)
 
-// One depth's percentages, in the order of the taxa.
-pub data Spectrum { depth: Depth, base: Grains, percents: List<Percent> }
+// One depth's counts and percentages, in the order of the taxa.
+pub data Spectrum { depth: Depth, base: Grains, counts: List<Count>, percents: List<Percent> }
 
 pub data Percentages { taxa: List<Taxon>, chosen_groups: List<Text>, spectra: List<Spectrum> }
 
@@ -107,6 +107,7 @@ fn spectrum_of(taxa: [Taxon], chosen_groups: [Text], sample: counts.Sample) -> S
   Spectrum {
     depth: sample.depth,
     base,
+    counts: sample.counts,
     percents: sample.counts.map(count => percent_of(count, base)),
   }
 }
@@ -119,6 +120,7 @@ spec fn is_spectrum_of(
 ) -> Bool {
   spectrum.depth == sample.depth
     and spectrum.base.units == chosen_total(taxa, chosen_groups, sample.counts)
+    and spectrum.counts == sample.counts
     and spectrum.percents.size == sample.counts.size
     and every i, count in sample.counts { is_share(spectrum.percents[i], count, spectrum.base) }
 }
@@ -138,6 +140,37 @@ pub fn Percentages.new(core: Core, chosen_groups: [Text]) -> Percentages {
 
   spectra = core.samples.map(sample => spectrum_of(core.taxa, chosen_groups, sample))
   Percentages { taxa: core.taxa, chosen_groups, spectra }
+}
+
+// The total count of the taxa at these positions, in hundredths of a grain.
+pub spec fn total_of(counts: [Count], taxa: [Int]) -> Int {
+  taxa.sum(taxon => if counts.get(taxon) is some(count) { count.units } else { 0 })
+}
+
+// The total count of these taxa over the base count, rounded down to a Percent's units.
+pub spec fn Spectrum.share_of(self, taxa: [Int]) -> Int {
+  if @base > 0 { total_of(@counts, taxa) * 1_000_000 / @base.units } else { 0 }
+}
+
+// Adds up the counts before dividing, since a sum of rounded percentages would fall short.
+pub fn Spectrum.joint_percent(self, taxa: [Int]) -> Percent {
+  require @base > 0
+  claim result.units == @share_of(taxa)
+
+  total = taxa.sum(taxon => @counts[taxon].units)
+  units = total.mul_div(1_000_000, @base.units, :down)
+  Percent.units(units else panic("a total is one count, or a part of the base count"))
+}
+
+// A curve of one taxon shows the very percentage that the percentages table and the zones use.
+pub proof fn lone_taxon_keeps_its_percent(
+  spectrum: Spectrum,
+  taxa: [Taxon],
+  chosen_groups: [Text],
+  sample: counts.Sample,
+) {
+  require is_spectrum_of(spectrum, taxa, chosen_groups, sample)
+  claim every i, percent in spectrum.percents { spectrum.share_of([i]) == percent.units }
 }
 
 pub spec fn Percentages.chosen_positions(self) -> [Int] {
