@@ -2,6 +2,7 @@
 import ./axes
 import ./chronology
 import ./clustering { Tree }
+import ./curves { Group }
 import ./dates { Dating }
 import ./figure { Figure }
 import ./panels { Scale }
@@ -16,6 +17,7 @@ pub data Look { title: Text, age_unit: Text, height: Height, scale: Scale }
 
 pub fn draw(
   percentages: Percentages,
+  groups: [Group],
   tree: Tree,
   zones: [Zone],
   dating: Dating?,
@@ -26,7 +28,7 @@ pub fn draw(
   if dating is some(dated) { chronology.draw(edit figure, dated, look.age_unit) }
   axes.draw_depths(edit figure)
   silhouettes_left = figure.right
-  silhouettes.draw(edit figure, percentages, look.scale)
+  silhouettes.draw(edit figure, percentages, groups, look.scale)
   zonation.draw(edit figure, percentages, tree, zones, silhouettes_left)
   figure.into_svg(look.title)
 }

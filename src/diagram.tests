@@ -27,7 +27,7 @@ const look = Look {
 fn draw_pond(zone_count: Int = 2, text: Str = pond, dating: Dating? = none) -> Text {
   percentages = Percentages(counts.parse(text), ["Trees", "Herbs"])
   tree = Tree(percentages)
-  draw(percentages, tree, cut(tree, zone_count), dating, look)
+  draw(percentages, curves.arrange(percentages), tree, cut(tree, zone_count), dating, look)
 }
 
 test "every silhouette has the same width per percent, at its samples' depths" {
@@ -288,7 +288,14 @@ test "any core can be drawn, with any dates and any look" (
 
   dating: Dating? = if layers.size >= 2 { Dating(layers, []) } else { none }
 
-  image = draw(percentages, tree, cut(tree, broken_stick_count(tree)), dating, any_look)
+  image = draw(
+    percentages,
+    curves.arrange(percentages),
+    tree,
+    cut(tree, broken_stick_count(tree)),
+    dating,
+    any_look,
+  )
   expect_clear_numbers(image)
 
   [left, top, width, height] = attribute(image, "viewBox")
@@ -304,7 +311,7 @@ test "any core can be drawn, with any dates and any look" (
 
 fn draw_undated(percentages: Percentages, any_look: Look) -> Text {
   tree = Tree(percentages)
-  draw(percentages, tree, cut(tree, 1), none, any_look)
+  draw(percentages, curves.arrange(percentages), tree, cut(tree, 1), none, any_look)
 }
 
 test "at any scale, the silhouettes, outlines and percent axes all keep to it" (

@@ -4,6 +4,7 @@ import io
 import system
 import ./clustering { Tree }
 import ./counts
+import ./curves
 import ./dates { Dating }
 import ./diagram { Height, Look }
 import ./panels { Magnification, PixelsPerPercent, RareLimit, Scale }
@@ -162,8 +163,9 @@ fn run(options: Options) -> u8 {
   note_outside_groups(percentages)
   exit_code = flag_reversals(dating)
   ages = dating?.age_model()
+  groups = curves.arrange(percentages)
   output = match options.make {
-    :diagram => diagram.draw(percentages, tree, core_zones, dating, options.look())
+    :diagram => diagram.draw(percentages, groups, tree, core_zones, dating, options.look())
     :percentages => tables.percentage_table(percentages, ages)
     :zones => tables.zone_table(percentages, core_zones, ages)
   }

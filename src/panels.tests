@@ -15,21 +15,19 @@ fn bog() -> Percentages {
 }
 
 test "a panel grows to fit its taxon, even past 100%" {
-  expect Panel(bog(), 0, scale) == Panel { taxon: 0, silhouette: [600, 0], outline: [], width: 600 }
-  expect Panel(bog(), 1, scale)
-    == Panel { taxon: 1, silhouette: [182, 198], outline: [], width: 200 }
+  expect Panel(bog(), [0], scale) == Panel { silhouette: [600, 0], outline: [], width: 600 }
+  expect Panel(bog(), [1], scale) == Panel { silhouette: [182, 198], outline: [], width: 200 }
 }
 
 test "only a taxon that's found, and stays below the limit, is magnified" {
-  expect Panel(bog(), 2, scale).outline.is_empty()
-  expect Panel(bog(), 3, scale)
-    == Panel { taxon: 3, silhouette: [8, 2], outline: [80, 20], width: 80 }
-  expect Panel(bog(), 4, scale) == Panel { taxon: 4, silhouette: [0, 0], outline: [], width: 10 }
+  expect Panel(bog(), [2], scale).outline.is_empty()
+  expect Panel(bog(), [3], scale) == Panel { silhouette: [8, 2], outline: [80, 20], width: 80 }
+  expect Panel(bog(), [4], scale) == Panel { silhouette: [0, 0], outline: [], width: 10 }
 }
 
 fn magnified_taxa(rare_below: RareLimit) -> List<Int> {
   [0, 1, 2, 3, 4].filter(
-    taxon => not Panel(bog(), taxon, Scale { ..scale, rare_below }).outline.is_empty()
+    taxon => not Panel(bog(), [taxon], Scale { ..scale, rare_below }).outline.is_empty()
   )
 }
 
@@ -37,13 +35,7 @@ expect magnified_taxa(0).is_empty()
 expect magnified_taxa(5.0001) == [2, 3]
 expect magnified_taxa(100) == [1, 2, 3]
 
-test "groups stay together, and those outside the base count go last" {
-  groups = arrange(bog(), scale)
-  expect groups.map(group => "{group.name} {group.panels.map(panel => panel.taxon)}")
-    == ["Trees [1, 3, 4]", "Herbs [2]", "Mosses [0]"]
-}
-
 test "the largest percentage fits at the largest scale" {
   flood = Percentages(counts.parse("taxon,group,1,2\na,In,1,1\nb,Out,1e9,0"), ["In"])
-  expect Panel(flood, 1, Scale { ..scale, pixels_per_percent: 100 }).width == 10_000_000_000_000
+  expect Panel(flood, [1], Scale { ..scale, pixels_per_percent: 100 }).width == 10_000_000_000_000
 }

@@ -1,5 +1,6 @@
-// Draws the taxa side by side, a group at a time.
+// Draws the curves side by side, a group at a time.
 import markup
+import ./curves { Group }
 import ./figure { Figure, Tick, font_size, ticks }
 import ./panels { Panel, Pixels, Scale }
 import ./percentages { Percentages }
@@ -46,6 +47,7 @@ fn add_percent_column(edit figure: Figure, width: F64, scale: Scale) -> F64 {
 fn draw_panel(
   edit figure: Figure,
   percentages: Percentages,
+  heading: Str,
   panel: Panel,
   color: Color,
   scale: Scale,
@@ -60,15 +62,17 @@ fn draw_panel(
 
   shapes.push(svg.polygon("silhouette", profile(left, levels, panel.silhouette)))
   figure.add(svg.colored(color, shapes))
-  figure.add_heading(left + 5.0, percentages.taxa[panel.taxon].name)
+  figure.add_heading(left + 5.0, heading)
 }
 
-pub fn draw(edit figure: Figure, percentages: Percentages, scale: Scale) {
-  groups = panels.arrange(percentages, scale)
+pub fn draw(edit figure: Figure, percentages: Percentages, groups: [Group], scale: Scale) {
+  layout = panels.lay_out(percentages, groups, scale)
   for index, group in groups {
     color = Color.all[index % Color.all.size]
     left = figure.right
-    for panel in group.panels { draw_panel(edit figure, percentages, panel, color, scale) }
+    for i, curve in group.curves {
+      draw_panel(edit figure, percentages, curve.heading, layout[index][i], color, scale)
+    }
 
     label = if group.is_in_base { group.name } else { "{group.name} *" }
     right = max(figure.right - gap, left + svg.text_width(label, font_size))
@@ -86,7 +90,7 @@ pub fn draw(edit figure: Figure, percentages: Percentages, scale: Scale) {
     figure.add_caption("* Not part of the base count.")
   }
 
-  if groups.any(group => group.panels.any(panel => not panel.outline.is_empty())) {
+  if layout.any(group => group.any(panel => not panel.outline.is_empty())) {
     limit = scale.rare_below.text().without_trailing_zeros()
     figure.add_caption(
       "Pale outlines are magnified ×{scale.magnification}, for taxa that stay below {limit}%."
