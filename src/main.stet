@@ -15,7 +15,7 @@ import ./zones
 
 type GroupNames = List<Text> where it.size > 0, "choose at least one group"
 type ZoneCount = Int where it >= 1
-type Product = diagram | percentages | zones
+type Product = diagram | percentages | zones | curves
 
 // Draws a pollen percentage diagram, with zones of similar vegetation.
 data Options {
@@ -168,6 +168,7 @@ fn run(options: Options) -> u8 {
     :diagram => diagram.draw(percentages, groups, tree, core_zones, dating, options.look())
     :percentages => tables.percentage_table(percentages, ages)
     :zones => tables.zone_table(percentages, core_zones, ages)
+    :curves => tables.curve_table(percentages, groups.flat_map(group => group.curves), ages)
   }
 
   io.save_or_print(options.out?.path(), add => add(output))

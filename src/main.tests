@@ -308,7 +308,7 @@ const reversal_warning = """
   """
 
 test "dates that run backward are flagged, and give no ages" with scenarios {
-  command = "{pond_command} --make {each("zones", "percentages")}"
+  command = "{pond_command} --make {each("zones", "percentages", "curves")}"
   with_pond(() => {
     undated = run_command(command).stdout
     expect run_command("{command} -d dates.csv")
@@ -480,5 +480,20 @@ test "a damaged file is drawn or refused, and never causes a crash" (position: u
     notes = lines.count(line => line.starts_with("pollen: outside the base count: "))
     expect notes <= if ended.exit_code is 0 | 3 { 1 } else { 0 }
     expect (lines.size == notes) == (ended.exit_code == 0)
+  })
+}
+
+test "the curves table has the diagram's order, and the ages" with scenarios {
+  expected = """
+    depth,age,base count,Pinus,Poaceae,Typha
+    10,1000,100,90,10,0
+    20,2000,100,80,20,2
+    30,3000,100,20,80,0
+    40,,3,33.33,66.67,200
+
+    """
+  with_pond(() => {
+    expect run_command("{pond_command} -d dates.csv --reject B --make curves")
+      == CommandResult { stdout: expected, stderr: aquatics_note }
   })
 }

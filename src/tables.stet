@@ -1,8 +1,9 @@
 // The numbers behind the diagram, as CSV.
 import csv
 import ./counts { Depth, depth_text }
+import ./curves { Curve }
 import ./dates { AgeModel }
-import ./percentages { Percent, Percentages }
+import ./percentages { Percent, Percentages, Spectrum }
 import ./zones { Zone, zone_number }
 
 fn percent_text(percent: Percent) -> Text {
@@ -15,22 +16,38 @@ fn age_text(ages: AgeModel?, depth: Depth) -> Text {
   if ages is some(model) and model.age_at(depth) is some(age) { "{age}" } else { "" }
 }
 
-// A row for each depth, and a column for each taxon.
-pub fn percentage_table(percentages: Percentages, ages: AgeModel?) -> Text {
+// A row for each depth, with a percentage under each heading.
+fn depth_table(
+  percentages: Percentages,
+  ages: AgeModel?,
+  headings: [Text],
+  percents_in: fn(Spectrum) -> List<Percent>,
+) -> Text {
   var out = csv.Writer.for_people(',', line_ending: :lf)
   for heading in ["depth", "age", "base count"] { out.write_cell(heading) }
-  for taxon in percentages.taxa { out.write_cell(taxon.name) }
+  for heading in headings { out.write_cell(heading) }
   out.end_row()
 
   for spectrum in percentages.spectra {
     out.write_cell(depth_text(spectrum.depth))
     out.write_cell(age_text(ages, spectrum.depth))
     out.write_cell(spectrum.base.text().without_trailing_zeros())
-    for percent in spectrum.percents { out.write_cell(percent_text(percent)) }
+    for percent in percents_in(spectrum) { out.write_cell(percent_text(percent)) }
     out.end_row()
   }
 
   out.take_text()
+}
+
+pub fn percentage_table(percentages: Percentages, ages: AgeModel?) -> Text {
+  headings = percentages.taxa.map(taxon => taxon.name)
+  depth_table(percentages, ages, headings, spectrum => spectrum.percents)
+}
+
+pub fn curve_table(percentages: Percentages, curves: [Curve], ages: AgeModel?) -> Text {
+  depth_table(percentages, ages, curves.map(curve => curve.heading), spectrum => {
+    curves.map(curve => spectrum.joint_percent(curve.taxa))
+  })
 }
 
 // A row for each zone, with the depths and ages of its first and last samples.
