@@ -24,6 +24,10 @@ const label_columns = 2  // The taxon and its group come before the depths.
 
 pub fn depth_text(depth: Centimeters) -> Text { depth.text().without_trailing_zeros() }
 
+pub fn taxa_text(count: Int) -> Text {
+  if count == 1 { "1 taxon" } else { "{count} taxa" }
+}
+
 // `decimal` says how to write the cell if its point is a decimal point.
 fn doubtful_number(row: Row, cell: Str, decimal: Str) -> Mistake {
   advice = "write {cell.replace(".", "")} if it does, and otherwise {decimal}"

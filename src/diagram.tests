@@ -24,10 +24,14 @@ const look = Look {
   scale: Scale { pixels_per_percent: 2, rare_below: 5, magnification: 10 },
 }
 
+fn all_curves(percentages: Percentages) -> List<Group> {
+  curves.arrange(percentages, percentages.taxa.map(_ => true))
+}
+
 fn draw_pond(zone_count: Int = 2, text: Str = pond, dating: Dating? = none) -> Text {
   percentages = Percentages(counts.parse(text), ["Trees", "Herbs"])
   tree = Tree(percentages)
-  draw(percentages, curves.arrange(percentages), tree, cut(tree, zone_count), dating, look)
+  draw(percentages, all_curves(percentages), tree, cut(tree, zone_count), dating, look)
 }
 
 test "every silhouette has the same width per percent, at its samples' depths" {
@@ -290,7 +294,7 @@ test "any core can be drawn, with any dates and any look" (
 
   image = draw(
     percentages,
-    curves.arrange(percentages),
+    all_curves(percentages),
     tree,
     cut(tree, broken_stick_count(tree)),
     dating,
@@ -311,7 +315,7 @@ test "any core can be drawn, with any dates and any look" (
 
 fn draw_undated(percentages: Percentages, any_look: Look) -> Text {
   tree = Tree(percentages)
-  draw(percentages, curves.arrange(percentages), tree, cut(tree, 1), none, any_look)
+  draw(percentages, all_curves(percentages), tree, cut(tree, 1), none, any_look)
 }
 
 test "at any scale, the silhouettes, outlines and percent axes all keep to it" (
@@ -441,4 +445,34 @@ test "an age axis that misses the round numbers is numbered at its ends" {
 
   // The whole core is within one flood layer.
   expect age_ticks(draw_dated_pond("a,-10,777 b,60,777")) == "777@0 777@500"
+}
+
+fn draw_pond_without(names: [Text], any_look: Look = look) -> Text {
+  percentages = Percentages(counts.parse(pond), ["Trees", "Herbs"])
+  groups = curves.arrange(percentages, percentages.taxa.map(taxon => not names.has(taxon.name)))
+  tree = Tree(percentages)
+  draw(percentages, groups, tree, cut(tree, 2), none, any_look)
+}
+
+test "a pool is drawn like a taxon, at the end of its group's bar" {
+  expect plots(draw_pond_without(["Tilia", "Typha"]))
+      .map(plot => "{plot.name} {plot.silhouette} {plot.outline}")
+    == [
+      "Pinus [180, 156, 40, 18] []",
+      "Other Trees (1 taxon) [0, 4, 0, 2] [0, 40, 0, 20]",
+      "Poaceae &lt;40 µm [20, 40, 160, 180] []",
+    ]
+
+  image = draw_pond_without(["Pinus"])
+  pool = plots(image)[1]
+  expect (pool.name, pool.right) == ("Other Trees (1 taxon)", shapes(image, "group-bar")[0][1].x)
+}
+
+test "the captions count the curves, and explain only what's drawn" {
+  expect labels(draw_pond_without(["Tilia", "Typha"]), "caption")[1..] == [
+    "2 of 4 taxa have their own curves.",
+    "Pale outlines are magnified ×10, for taxa that stay below 5%.",
+  ]
+  expect labels(draw_pond_without(["Pinus", "Tilia"]), "caption")[1..]
+    == ["2 of 4 taxa have their own curves.", "* Not part of the base count."]
 }

@@ -2,6 +2,7 @@
 import cli
 import io
 import system
+import ./choice { Choice, Minimum }
 import ./clustering { Tree }
 import ./counts
 import ./curves
@@ -24,6 +25,7 @@ data Options {
   dates: cli.File?,  // CSV with the columns label, depth and age
   reject: List<Text>,  // a date to leave out of the ages
   zones: ZoneCount?,  // how many zones, instead of using the broken-stick test
+  min: Minimum = 0,  // the percentage that a taxon must reach to get its own curve
   make: Product = :diagram,  // an SVG diagram, or a CSV table
   out: cli.File?,  // save to this file instead of printing
   title: Text = "Pollen diagram",  // the heading of the diagram
@@ -43,6 +45,8 @@ Options is cli.Cli {
   make as "--make",
   out as "-o --out"
 }
+
+fn Options.choice(self) -> Choice { Choice { minimum: @min } }
 
 fn Options.look(self) -> Look {
   scale = Scale { pixels_per_percent: @scale, rare_below: @rare, magnification: @magnify }
@@ -78,11 +82,7 @@ fn read_dating(file: cli.File, rejected_labels: [Text]) -> Dating {
 }
 
 fn describe_outside(groups: Map<Text, Int>) -> Text {
-  entries = groups.map((name, size) => {
-    noun = if size == 1 { "taxon" } else { "taxa" }
-    "\"{name}\" ({size} {noun})"
-  })
-
+  entries = groups.map((name, size) => "\"{name}\" ({counts.taxa_text(size)})")
   "outside the base count: {entries.join(", ")}"
 }
 
@@ -163,12 +163,12 @@ fn run(options: Options) -> u8 {
   note_outside_groups(percentages)
   exit_code = flag_reversals(dating)
   ages = dating?.age_model()
-  groups = curves.arrange(percentages)
+  groups = curves.arrange(percentages, options.choice().decide(percentages))
   output = match options.make {
     :diagram => diagram.draw(percentages, groups, tree, core_zones, dating, options.look())
     :percentages => tables.percentage_table(percentages, ages)
     :zones => tables.zone_table(percentages, core_zones, ages)
-    :curves => tables.curve_table(percentages, groups.flat_map(group => group.curves), ages)
+    :curves => tables.curve_table(percentages, groups.flat_map(group => group.curves()), ages)
   }
 
   io.save_or_print(options.out?.path(), add => add(output))

@@ -1,6 +1,6 @@
 // These tests run the real main on a simulated machine.
 import server/scenarios { CommandResult, read_file, run_command, write_file }
-import ./measure { bottom_marks, labels, marks_text, plots, shapes, side_marks }
+import ./measure { bottom_marks, colors, labels, marks_text, plots, shapes, side_marks }
 
 const pond = """
   taxon,group,10,20,30,40
@@ -280,6 +280,9 @@ test "a size that's out of range is refused, and never rounded" with scenarios {
     "--magnify 101",
     "--rare -1",
     "--rare 100.1",
+    "--min -1",
+    "--min 100.0001",
+    "--min 1.99999",
     "--height 99",
     "--height 1000001",
   )
@@ -495,5 +498,55 @@ test "the curves table has the diagram's order, and the ages" with scenarios {
   with_pond(() => {
     expect run_command("{pond_command} -d dates.csv --reject B --make curves")
       == CommandResult { stdout: expected, stderr: aquatics_note }
+  })
+}
+
+const mere = """
+  taxon,group,0,10,20
+  Nymphaea,Aquatics,10,5,
+  Pinus,Trees,40,200,300
+  Poaceae,Herbs,150,280,90
+  Ulmus,Trees,4,5,4
+  Tilia,Trees,1,10,4
+  Cerealia type,Herbs,3,,
+  Rumex,Herbs,2,6,2
+  Typha,Aquatics,1,,2
+  Charcoal,Charcoal,900,40,8
+  """
+
+const mere_note = "pollen: outside the base count: \"Aquatics\" (2 taxa), \"Charcoal\" (1 taxon)\n"
+
+fn run_mere(options: Str) -> CommandResult {
+  write_file("c.csv", mere)
+  run_command("c.csv -s Trees -s Herbs {options}")
+}
+
+test "--min pools the taxa of the base count that never reach it" with scenarios {
+  expected = """
+    depth,age,base count,Pinus,Ulmus,Other Trees (1 taxon),Poaceae,Other Herbs (2 taxa),Nymphaea,Charcoal
+    0,,200,20,2,0.5,75,2.5,5,450
+    10,,501,39.92,1,2,55.89,1.2,1,7.98
+    20,,400,75,1,1,22.5,0.5,0,2
+
+    """
+  with_pond(() => {
+    expect run_mere("--min 2 --make curves")
+      == CommandResult { stdout: expected, stderr: mere_note }
+  })
+}
+
+test "a group with nothing to draw has no bar, label or gap, and the next keeps its color"
+    with scenarios {
+  with_pond(() => {
+    expect colors(run_mere("").stdout, "group-bar") == ["forest", "olive", "ochre", "rust"]
+
+    image = run_mere("--min 6").stdout
+    expect labels(image, "group middle") == ["Trees", "Herbs", "Charcoal *"]
+    expect colors(image, "group-bar") == ["forest", "olive", "rust"]
+    expect colors(image, "silhouette") == ["forest", "forest", "olive", "olive", "rust"]
+
+    write_file("dry.csv", mere.lines().filter(line => not line.contains("Aquatics")).join("\n"))
+    dry_image = run_command("dry.csv -s Trees -s Herbs --min 6").stdout
+    expect shapes(image, "group-bar") == shapes(dry_image, "group-bar")
   })
 }

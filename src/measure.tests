@@ -21,6 +21,18 @@ pub fn shapes(image: Str, class: Str) -> List<List<Point>> {
   }))
 }
 
+// The color that each of `shapes(image, class)` gets from the element around it.
+pub fn colors(image: Str, class: Str) -> List<Text> {
+  var found = List<Text>(), color = ""
+  for line in image.lines() {
+    if line.starts_with("<g ") { color = attribute(line, "class") }
+    if line == "</g>" { color = "" }
+    if line.contains("class='{class}'") { found.push(color) }
+  }
+
+  found
+}
+
 // The SVG's numbers have two places, and so do the distances between them.
 fn hundredths(distance: F64) -> F64 { (distance * 100.0).round() / 100.0 }
 

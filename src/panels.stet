@@ -71,12 +71,12 @@ pub fn Panel.new(percentages: Percentages, taxa: [Int], scale: Scale) -> Panel {
 // Returns each group's panels, one for each of its curves.
 pub fn lay_out(percentages: Percentages, groups: [Group], scale: Scale) -> List<List<Panel>> {
   claim result.size == groups.size and every g, group in groups {
-    result[g].size == group.curves.size and every i, curve in group.curves {
+    result[g].size == group.curves().size and every i, curve in group.curves() {
       result[g][i].is_to_scale(percentages, curve.taxa, scale)
         and result[g][i].has_right_outline(percentages, curve.taxa, scale)
         and result[g][i].holds_its_shapes()
     }
   }
 
-  groups.map(group => group.curves.map(curve => Panel(percentages, curve.taxa, scale)))
+  groups.map(group => group.curves().map(curve => Panel(percentages, curve.taxa, scale)))
 }

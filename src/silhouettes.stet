@@ -68,9 +68,11 @@ fn draw_panel(
 pub fn draw(edit figure: Figure, percentages: Percentages, groups: [Group], scale: Scale) {
   layout = panels.lay_out(percentages, groups, scale)
   for index, group in groups {
+    if layout[index].is_empty() { continue }
+
     color = Color.all[index % Color.all.size]
     left = figure.right
-    for i, curve in group.curves {
+    for i, curve in group.curves() {
       draw_panel(edit figure, percentages, curve.heading, layout[index][i], color, scale)
     }
 
@@ -86,7 +88,13 @@ pub fn draw(edit figure: Figure, percentages: Percentages, groups: [Group], scal
   figure.add_caption(
     "Percentages of the base count: {percentages.chosen_groups.join(" + ")}. All silhouettes have the same scale."
   )
-  if groups.any(group => not group.is_in_base) {
+
+  own_count = groups.sum(group => group.own_curves.size)
+  if own_count < percentages.taxa.size {
+    figure.add_caption("{own_count} of {percentages.taxa.size} taxa have their own curves.")
+  }
+
+  if groups.any(group => not group.is_in_base and not group.own_curves.is_empty()) {
     figure.add_caption("* Not part of the base count.")
   }
 
