@@ -19,9 +19,12 @@ fn chosen(choice: Choice) -> Text {
 }
 
 test chosen {
-  Choice {}                  => "Pinus Ulmus Tilia Fagus Typha"
-  Choice { minimum: 1.9999 } => "Pinus Ulmus Tilia Typha"
-  Choice { minimum: 2 }      => "Pinus Ulmus Typha"
-  Choice { minimum: 2.0001 } => "Pinus Typha"
-  Choice { minimum: 100 }    => "Typha"
+  Choice {}                                        => "Pinus Ulmus Tilia Fagus Typha"
+  Choice { minimum: 1.9999 }                       => "Pinus Ulmus Tilia Typha"
+  Choice { minimum: 2 }                            => "Pinus Ulmus Typha"
+  Choice { minimum: 2.0001 }                       => "Pinus Typha"
+  Choice { minimum: 100 }                          => "Typha"
+  Choice { hidden: ["PINUS", "Tilia"] }            => "Ulmus Fagus Typha"
+  Choice { hidden_groups: ["water\u{a0} plants"] } => "Pinus Ulmus Tilia Fagus"
+  Choice { shown: ["fagus"], hidden_groups: ["Trees"], minimum: 2 } => "Fagus Typha"
 }

@@ -26,6 +26,9 @@ data Options {
   reject: List<Text>,  // a date to leave out of the ages
   zones: ZoneCount?,  // how many zones, instead of using the broken-stick test
   min: Minimum = 0,  // the percentage that a taxon must reach to get its own curve
+  show: List<Text>,  // a taxon that gets its own curve, despite --min and --hide-group
+  hide: List<Text>,  // a taxon that gets no curve of its own
+  hide_group: List<Text>,  // a group whose taxa get no curves of their own
   make: Product = :diagram,  // an SVG diagram, or a CSV table
   out: cli.File?,  // save to this file instead of printing
   title: Text = "Pollen diagram",  // the heading of the diagram
@@ -42,11 +45,16 @@ Options is cli.Cli {
   dates as "-d --dates",
   reject as "--reject LABEL",
   zones as "-z --zones",
+  show as "--show TAXON",
+  hide as "--hide TAXON",
+  hide_group as "--hide-group GROUP",
   make as "--make",
   out as "-o --out"
 }
 
-fn Options.choice(self) -> Choice { Choice { minimum: @min } }
+fn Options.choice(self) -> Choice {
+  Choice { shown: @show, hidden: @hide, hidden_groups: @hide_group, minimum: @min }
+}
 
 fn Options.look(self) -> Look {
   scale = Scale { pixels_per_percent: @scale, rare_below: @rare, magnification: @magnify }
@@ -66,10 +74,11 @@ fn bad_input(file: cli.File, mistake: Mistake) -> BadInput {
   BadInput { message: "{place}: {mistake.message}" }
 }
 
-fn read_percentages(file: cli.File, group_names: [Text]) -> Percentages {
+fn read_percentages(file: cli.File, group_names: [Text], choice: Choice) -> Percentages {
   text = io.read_text(file.path())
   {
     core = counts.parse(text)
+    choice.check_names(core)
     Percentages(core, choose_groups(core, group_names))
   } catch mistake {
     fail bad_input(file, mistake)
@@ -151,7 +160,12 @@ fn run(options: Options) -> u8 {
 
   if would_overwrite_input(options) { return report(:bad_command, "--out names an input file") }
 
-  percentages = read_percentages(options.counts, options.sum)
+  choice = options.choice()
+  if choice.contradiction() is some(name) {
+    return report(:bad_command, "\"{name}\" is given to both --show and --hide")
+  }
+
+  percentages = read_percentages(options.counts, options.sum, choice)
   dating = options.dates.map(file => read_dating(file, options.reject))
   tree = Tree(percentages)
   zone_count = options.zones else zones.broken_stick_count(tree)
@@ -163,7 +177,7 @@ fn run(options: Options) -> u8 {
   note_outside_groups(percentages)
   exit_code = flag_reversals(dating)
   ages = dating?.age_model()
-  groups = curves.arrange(percentages, options.choice().decide(percentages))
+  groups = curves.arrange(percentages, choice.decide(percentages))
   output = match options.make {
     :diagram => diagram.draw(percentages, groups, tree, core_zones, dating, options.look())
     :percentages => tables.percentage_table(percentages, ages)

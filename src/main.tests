@@ -550,3 +550,61 @@ test "a group with nothing to draw has no bar, label or gap, and the next keeps 
     expect shapes(image, "group-bar") == shapes(dry_image, "group-bar")
   })
 }
+
+test "--show outranks --hide-group and --min, and --hide outranks --min" with scenarios {
+  options = "--min 2 --show 'cerealia  TYPE' --hide Pinus --hide-group aquatics --show Typha"
+  expected = """
+    depth,age,base count,Ulmus,Other Trees (2 taxa),Poaceae,Cerealia type,Other Herbs (1 taxon),Typha
+    0,,200,2,20.5,75,1.5,1,0.5
+    10,,501,1,41.92,55.89,0,1.2,0
+    20,,400,1,76,22.5,0,0.5,0.5
+
+    """
+  with_pond(() => {
+    expect run_mere("{options} --hide-group Charcoal --make curves")
+      == CommandResult { stdout: expected, stderr: mere_note }
+  })
+}
+
+test "a hidden group is pooled whole, and a pool with no grains isn't drawn" with scenarios {
+  text = """
+    taxon,group,0,10
+    Pinus,Trees,30,10
+    Abies,Trees,,0
+    Poaceae,Herbs,15,20
+    Secale,herbs,,
+    Rumex,Herbs,5,10
+    """
+  expected = """
+    depth,age,base count,Pinus,Other Herbs (3 taxa)
+    0,,50,60,40
+    10,,40,25,75
+
+    """
+  with_pond(() => {
+    write_file("c.csv", text)
+    expect run_command("c.csv -s Trees -s Herbs --min 1 --hide-group Herbs --make curves")
+      == CommandResult { stdout: expected }
+  })
+}
+
+test "whatever is being made, an unknown or contradicted name is refused" with scenarios {
+  make = each(Product.all)
+  (options, exit_code, message) = each(
+    ("--hide Aquatics", u8(1), "c.csv: there's no taxon \"Aquatics\""),
+    ("--show Pinus --show Cerealia", 1, "c.csv: there's no taxon \"Cerealia\""),
+    (
+      "--hide-group Typha",
+      1,
+      "c.csv: there's no group \"Typha\", only Aquatics, Trees, Herbs, Charcoal",
+    ),
+    ("--show Tilia --hide Tilia", 2, "\"Tilia\" is given to both --show and --hide"),
+    ("--show Pinus --show TILIA --hide tilia", 2, "\"TILIA\" is given to both --show and --hide"),
+    ("--show Zea --hide Zea", 2, "\"Zea\" is given to both --show and --hide"),
+  )
+  with_pond(() => {
+    expect run_mere("{options} --make {make.name}") == refusal(exit_code, message)
+    expect run_mere("{options} --make {make.name} -o out") == refusal(exit_code, message)
+    expect read_file("out") is none
+  })
+}
