@@ -75,3 +75,11 @@ pub fn arrange(percentages: Percentages, has_curve: [Bool]) -> List<Group> {
     .map((name, taxa) => Group(percentages, has_curve, name, taxa))
     .sorted_by(group => not group.is_in_base)
 }
+
+// Lists all that's drawn, from left to right. A summary's band has every taxon of its group.
+pub fn all_drawn(groups: [Group], has_summary: Bool) -> List<Curve> {
+  bands = groups
+    .filter(group => has_summary and group.is_in_base)
+    .map(group => Curve { heading: "Total {group.name}", taxa: group.taxa })
+  bands + groups.flat_map(group => group.curves())
+}

@@ -29,6 +29,7 @@ data Options {
   show: List<Text>,  // a taxon that gets its own curve, despite --min and --hide-group
   hide: List<Text>,  // a taxon that gets no curve of its own
   hide_group: List<Text>,  // a group whose taxa get no curves of their own
+  summary: Bool,  // start with the totals of the groups in the base count
   make: Product = :diagram,  // an SVG diagram, or a CSV table
   out: cli.File?,  // save to this file instead of printing
   title: Text = "Pollen diagram",  // the heading of the diagram
@@ -182,7 +183,7 @@ fn run(options: Options) -> u8 {
     :diagram => diagram.draw(percentages, groups, tree, core_zones, dating, options.look())
     :percentages => tables.percentage_table(percentages, ages)
     :zones => tables.zone_table(percentages, core_zones, ages)
-    :curves => tables.curve_table(percentages, groups.flat_map(group => group.curves()), ages)
+    :curves => tables.curve_table(percentages, curves.all_drawn(groups, options.summary), ages)
   }
 
   io.save_or_print(options.out?.path(), add => add(output))

@@ -608,3 +608,51 @@ test "whatever is being made, an unknown or contradicted name is refused" with s
     expect read_file("out") is none
   })
 }
+
+test "--summary starts the curves with each group's total, added up before rounding"
+    with scenarios {
+  text = """
+    taxon,group,0,10
+    Pinus,Trees,97,200
+    Ulmus,Trees,1,
+    Tilia,Trees,1,0.5
+    Fagus,Trees,1,
+    Corylus,Shrubs,100,99.5
+    Poaceae,Herbs,100,100
+    Typha,Aquatics,30,4
+    """
+  expected = """
+    depth,age,base count,Total Trees,Total Shrubs,Total Herbs,Pinus,Other Trees (3 taxa),Corylus,Poaceae,Typha
+    0,100,300,33.33,33.33,33.33,32.33,1,33.33,33.33,10
+    10,500,400,50.13,24.88,25,50,0.13,24.88,25,1
+
+    """
+  with_pond(() => {
+    write_file("c.csv", text)
+    write_file("d.csv", "label,depth,age\nA,0,100\nB,20,900\n")
+    expect run_command("c.csv -s Herbs -s Shrubs -s Trees -d d.csv --min 5 --summary --make curves")
+      == CommandResult { stdout: expected, stderr: aquatics_note }
+  })
+}
+
+test "a hidden taxon still names zones, and stays in the percentages table" with scenarios {
+  zone_table = """
+    zone,top depth,bottom depth,top age,bottom age,samples,leading taxa
+    2,0,10,,,2,Poaceae–Pinus
+    1,20,20,,,1,Pinus–Poaceae
+
+    """
+  percentage_table = """
+    depth,age,base count,Nymphaea,Pinus,Poaceae,Ulmus,Tilia,Cerealia type,Rumex,Typha,Charcoal
+    0,,200,5,20,75,2,0.5,1.5,1,0.5,450
+    10,,501,1,39.92,55.89,1,2,0,1.2,0,7.98
+    20,,400,0,75,22.5,1,1,0,0.5,0.5,2
+
+    """
+  with_pond(() => {
+    expect run_mere("--hide Pinus --min 50 --summary -z 2 --make zones")
+      == CommandResult { stdout: zone_table, stderr: mere_note }
+    expect run_mere("--hide-group Trees --hide Charcoal --min 2 --summary --make percentages")
+      == CommandResult { stdout: percentage_table, stderr: mere_note }
+  })
+}
