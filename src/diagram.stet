@@ -8,12 +8,19 @@ import ./figure { Figure }
 import ./panels { Scale }
 import ./percentages { Percentages }
 import ./silhouettes
+import ./summary
 import ./zonation
 import ./zones { Zone }
 
 pub type Height = Int where 100 <= it <= 1_000_000
 
-pub data Look { title: Text, age_unit: Text, height: Height, scale: Scale }
+pub data Look {
+  title: Text,
+  age_unit: Text,
+  height: Height,
+  scale: Scale,
+  has_summary: Bool = false,
+}
 
 pub fn draw(
   percentages: Percentages,
@@ -27,8 +34,9 @@ pub fn draw(
   var figure = Figure(depths[0], depths[depths.size - 1], look.height)
   if dating is some(dated) { chronology.draw(edit figure, dated, look.age_unit) }
   axes.draw_depths(edit figure)
-  silhouettes_left = figure.right
+  panels_left = figure.right
+  if look.has_summary { summary.draw(edit figure, percentages, groups, look.scale) }
   silhouettes.draw(edit figure, percentages, groups, look.scale)
-  zonation.draw(edit figure, percentages, tree, zones, silhouettes_left)
+  zonation.draw(edit figure, percentages, tree, zones, panels_left)
   figure.into_svg(look.title)
 }

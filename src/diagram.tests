@@ -2,8 +2,8 @@
 import ./counts
 import ./dates
 import ./measure {
-  attribute, bottom_marks, expect_clear_numbers, is_drawn_as, labels, marks_text, number_in, plots,
-  shapes, side_marks, side_span, texts, widths,
+  attribute, bottom_marks, colors, expect_clear_numbers, headings, is_drawn_as, labels, marks_text,
+  number_in, plots, shapes, side_marks, side_span, summary_bands, texts, widths,
 }
 import ./panels
 import ./zones { broken_stick_count, cut }
@@ -306,7 +306,9 @@ test "any core can be drawn, with any dates and any look" (
       .words()
       .filter_map(word => word.to_float())
     else panic("a viewBox has four numbers")
-  for class in ["silhouette", "outline", "branch", "zone-line", "axis"] {
+  for class in [
+    "silhouette", "outline", "branch", "zone-line", "axis", "summary-band", "key-swatch",
+  ] {
     for shape in shapes(image, class) {
       expect shape.all(point => left < point.x < left + width and top < point.y < top + height)
     }
@@ -475,4 +477,55 @@ test "the captions count the curves, and explain only what's drawn" {
   ]
   expect labels(draw_pond_without(["Pinus", "Tilia"]), "caption")[1..]
     == ["2 of 4 taxa have their own curves.", "* Not part of the base count."]
+}
+
+const summary_look = Look { ..look, has_summary: true }
+
+test "the summary stacks whole groups before the first silhouette, and zone lines cross it" {
+  image = draw_pond_without([each("", "Pinus", "Tilia")], summary_look)
+  [trees, herbs] = summary_bands(image) else panic("two groups are in the base count")
+  left = trees.left[0].x
+  expect [trees.left, trees.right, herbs.left, herbs.right].map(
+    edge => edge.map(point => "{(point.x - left).to_fixed(2)}@{point.y}").join(" ")
+  )
+    == [
+      "0.00@0 0.00@100 0.00@300 0.00@500",
+      "180.00@0 160.00@100 40.00@300 20.00@500",
+      "180.00@0 160.00@100 40.00@300 20.00@500",
+      "200.00@0 200.00@100 200.00@300 200.00@500",
+    ]
+
+  right = herbs.right[0].x
+  expect right < plots(image)[0].left
+  expect headings(image).filter(heading => left <= heading.x <= right).map(heading => heading.words)
+    == ["Summary"]
+  expect marks_text(bottom_marks(image, left, right))
+    == "10@20 20@40 30@60 40@80 50@100 60@120 70@140 80@160 90@180 100@200"
+  [line] = shapes(image, "zone-line") else panic("there are two zones")
+  expect line[0].x <= left and right <= line[1].x
+}
+
+test "the key names each band in its group's color, and is clear of other text" {
+  names = List.filled_by(each(1, 3, 11), i => "{"n".repeat(40)}{i}")
+  rows = names.map(name => "{name},{name},1,2").join("\n")
+  core = counts.parse("taxon,group,1,2\nTypha,Aquatics,1,1\n{rows}")
+  scale = Scale { ..look.scale, pixels_per_percent: each(0.1, 2) }
+  image = draw_undated(Percentages(core, names), Look { ..summary_look, scale })
+
+  group_colors = colors(image, "group-bar")
+  expect colors(image, "summary-band") == group_colors[..names.size]
+  expect colors(image, "key-swatch") == group_colors[..names.size]
+  expect labels(image, "key") == names
+
+  // The text is 11 pixels high, and an n is 0.556 em wide in Helvetica.
+  swatches = shapes(image, "key-swatch")
+  var above = texts(image, "small middle")[0].y
+  for i, name in texts(image, "key") {
+    expect swatches[i][2].x < name.x and swatches[i][0].y < name.level() < swatches[i][2].y
+    expect name.x + 41.0 * 0.556 * 11.0 < shapes(image, "group-bar")[0][0].x
+    expect above + 11.0 < name.y
+    above = name.y
+  }
+
+  expect above + 11.0 < texts(image, "caption")[0].y
 }

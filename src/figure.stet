@@ -27,6 +27,7 @@ pub type Figure {
   pub readonly right: F64 = 0.0,                     // Where the next column starts.
   heading_corner: Point = Point { x: 0.0, y: 0.0 },  // How far right and up the headings reach.
   numbers_right: F64 = 0.0,                          // Where the last number along the bottom ends.
+  captions_top: F64,
   shapes: List<Html> = [],
   captions: List<Caption> = [],
 }
@@ -36,7 +37,12 @@ data Caption { class: Text, words: Text }
 pub fn Figure.new(top: Depth, bottom: Depth, height: Int) -> Figure {
   require top < bottom
 
-  Figure { top_depth: top, bottom_depth: bottom, height: F64(height) }
+  Figure {
+    top_depth: top,
+    bottom_depth: bottom,
+    height: F64(height),
+    captions_top: F64(height) + 64.0,
+  }
 }
 
 // Both differences are rounded alike, so that the last sample is at exactly the full height.
@@ -85,13 +91,15 @@ pub fn Figure.add_caption(edit self, words: Str, class: Str = "caption") {
   @captions.push(Caption { class, words })
 }
 
+pub fn Figure.keep_captions_below(edit self, y: F64) { @captions_top = max(@captions_top, y) }
+
 pub fn Figure.into_svg(take self, title: Str) -> Text {
   title_y = @heading_corner.y - 10.0
   @add(svg.text("title", 0.0, title_y, title))
 
   var right = max(@right, svg.text_width(title, title_font_size))
   right = max(right, max(@heading_corner.x, @numbers_right))
-  var bottom = @height + 64.0
+  var bottom = @captions_top
   for caption in @captions {
     bottom += caption_line_height
     @shapes.push(svg.text(caption.class, 0.0, bottom, caption.words))

@@ -59,7 +59,7 @@ fn Options.choice(self) -> Choice {
 
 fn Options.look(self) -> Look {
   scale = Scale { pixels_per_percent: @scale, rare_below: @rare, magnification: @magnify }
-  Look { title: @title, age_unit: @age_unit, height: @height, scale }
+  Look { title: @title, age_unit: @age_unit, height: @height, scale, has_summary: @summary }
 }
 
 data BadInput { message: Text }

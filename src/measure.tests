@@ -60,7 +60,7 @@ pub fn texts(image: Str, class: Str) -> List<Writing> {
   })
 }
 
-fn headings(image: Str) -> List<Writing> {
+pub fn headings(image: Str) -> List<Writing> {
   elements(image, "heading").map(element => {
     transform = attribute(element, "transform")
     [x, y] = transform.trim_prefix("translate(").cut(')').0.words().map(word => number_in(word))
@@ -92,6 +92,14 @@ pub fn plots(image: Str) -> List<Plot> {
       outline: outlines.filter(outline => outline[0] == top).flat_map(outline => widths(outline)),
     }
   })
+}
+
+// One band of the summary, as the points of its two edges from the top down.
+pub data Band { left: List<Point>, right: List<Point> }
+
+pub fn summary_bands(image: Str) -> List<Band> {
+  shapes(image, "summary-band")
+    .map(shape => Band { left: shape[shape.size / 2..].reversed(), right: shape[..shape.size / 2] })
 }
 
 // A number on an axis, and where its tick mark is.

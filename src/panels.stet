@@ -1,6 +1,6 @@
-// Works out how wide everything is in each curve's panel. The arithmetic is exact.
+// Works out how wide everything is in each panel. The arithmetic is exact.
 import ./curves { Group }
-import ./percentages { Percent, Percentages }
+import ./percentages { Percent, Percentages, Spectrum }
 
 pub type Pixels = Decimal(5)
 pub type Tenths = Decimal(1)
@@ -21,7 +21,7 @@ pub data Panel { silhouette: List<Pixels>, outline: List<Pixels>, width: Pixels 
 
 const axis_step: Percent = 5  // A panel's axis ends at a multiple of this.
 
-fn Scale.width_of(self, percent: Percent) -> Pixels {
+pub fn Scale.width_of(self, percent: Percent) -> Pixels {
   Pixels.units(percent.units * @pixels_per_percent.units)
 }
 
@@ -79,4 +79,21 @@ pub fn lay_out(percentages: Percentages, groups: [Group], scale: Scale) -> List<
   }
 
   groups.map(group => group.curves().map(curve => Panel(percentages, curve.taxa, scale)))
+}
+
+// Returns where each band of the summary starts at one sample, and then where the last ends. An
+// edge comes from all the counts to its left, so that roundings don't add up to a gap.
+pub fn band_edges(spectrum: Spectrum, bands: [Group], scale: Scale) -> List<Pixels> {
+  claim result.size == bands.size + 1 and every i, edge in result {
+    edge.units
+      == spectrum.share_of(bands[..i].flat_map(band => band.taxa)) * scale.pixels_per_percent.units
+  }
+
+  var edges: List<Pixels> = [0], taxa = List<Int>()
+  for band in bands {
+    taxa.extend(band.taxa)
+    edges.push(scale.width_of(spectrum.joint_percent(taxa)))
+  }
+
+  edges
 }

@@ -39,3 +39,9 @@ test "the largest percentage fits at the largest scale" {
   flood = Percentages(counts.parse("taxon,group,1,2\na,In,1,1\nb,Out,1e9,0"), ["In"])
   expect Panel(flood, [1], Scale { ..scale, pixels_per_percent: 100 }).width == 10_000_000_000_000
 }
+
+test "three thirds fill the summary" {
+  thirds = Percentages(counts.parse("taxon,group,1,2\na,A,1,1\nb,B,1,1\nc,C,1,1"), ["A", "B", "C"])
+  bands = curves.arrange(thirds, [true, false, true])
+  expect band_edges(thirds.spectra[0], bands, scale) == [0, 66.6666, 133.3332, 200]
+}

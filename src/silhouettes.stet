@@ -28,7 +28,7 @@ fn percent_ticks(width: F64, per_percent: F64) -> List<Tick> {
 }
 
 // Adds a panel's column, with the percent axis at its foot, and returns its left edge.
-fn add_percent_column(edit figure: Figure, width: F64, scale: Scale) -> F64 {
+pub fn add_percent_column(edit figure: Figure, width: F64, scale: Scale) -> F64 {
   per_percent = F64(scale.pixels_per_percent)
   numbers = percent_ticks(width, per_percent)
   figure.make_room_for_tick(numbers[0].value * per_percent, numbers[0].label)
@@ -65,12 +65,15 @@ fn draw_panel(
   figure.add_heading(left + 5.0, heading)
 }
 
+// `index` counts the groups that have nothing to draw too, so hiding one recolors no other.
+pub fn group_color(index: Int) -> Color { Color.all[index % Color.all.size] }
+
 pub fn draw(edit figure: Figure, percentages: Percentages, groups: [Group], scale: Scale) {
   layout = panels.lay_out(percentages, groups, scale)
   for index, group in groups {
     if layout[index].is_empty() { continue }
 
-    color = Color.all[index % Color.all.size]
+    color = group_color(index)
     left = figure.right
     for i, curve in group.curves() {
       draw_panel(edit figure, percentages, curve.heading, layout[index][i], color, scale)

@@ -47,6 +47,12 @@ pub fn turned_text(class: Str, x: F64, y: F64, degrees: F64, words: Str) -> Html
 
 pub fn colored(color: Color, shapes: [Html]) -> Html { "<g class='{color.name}'>\n{shapes}</g>\n" }
 
+// Colors a shape whose class isn't in style.html. A rule there would be in every diagram, even one
+// without the shape.
+pub fn filled(color: Color, shape: Html) -> Html {
+  "<g class='{color.name}' fill='currentColor'>\n{shape}</g>\n"
+}
+
 // These are much wider than the other letters of their case.
 const broad_characters = "ÆŒŴæœŵďΈΉΌΎΏΜΦΨΩπσφψωώЂЉЊЋЖМФШЩЪЫЮжмфшщъыюљњ©®¼½¾—…‰"
 
