@@ -1,6 +1,8 @@
 // These tests run the real main on a simulated machine.
 import server/scenarios { CommandResult, read_file, run_command, write_file }
-import ./measure { bottom_marks, colors, labels, marks_text, plots, shapes, side_marks }
+import ./measure {
+  bottom_marks, colors, is_drawn_as, labels, marks_text, plots, shapes, side_marks, summary_bands,
+}
 
 const pond = """
   taxon,group,10,20,30,40
@@ -654,5 +656,151 @@ test "a hidden taxon still names zones, and stays in the percentages table" with
       == CommandResult { stdout: zone_table, stderr: mere_note }
     expect run_mere("--hide-group Trees --hide Charcoal --min 2 --summary --make percentages")
       == CommandResult { stdout: percentage_table, stderr: mere_note }
+  })
+}
+
+// A generated core of two samples, and the options that it's drawn with.
+type Wish = unnamed | show | hide
+data Plant { group: GroupName, counts: [u8; 2], wish: Wish }
+type Plants = List<Plant> where 1 <= it.size <= 12
+
+data Job {
+  plants: Plants,
+  is_summed: [Bool; 4],
+  is_hidden: [Bool; 4],
+  minimum: Minimum,
+  scale: PixelsPerPercent,
+}
+
+// The last plant is always summed, and has an extra grain, so that no sample is refused.
+fn Job.is_in_base(self, group: GroupName) -> Bool {
+  @is_summed[Int(group)] or group == @plants[@plants.size - 1].group
+}
+
+fn Job.count(self, rows: [Int], sample: Int) -> Int {
+  rows.sum(i => Int(@plants[i].counts[sample]) + if i == @plants.size - 1 { 1 } else { 0 })
+}
+
+fn Job.rows(self) -> List<Int> { List.filled_by(@plants.size, i => i) }
+
+fn Job.percent(self, rows: [Int], sample: Int) -> F64 {
+  base = @count(@rows().filter(i => @is_in_base(@plants[i].group)), sample)
+  F64(100 * @count(rows, sample)) / F64(base)
+}
+
+// Saves the counts, and returns the command without its choice of curves, and with it.
+fn Job.prepare(self) -> (Text, Text) {
+  var text = "taxon,group,10,20", full = "c.csv -d dates.csv --reject B -z 2 --scale {@scale}"
+  var options = "--summary --min {@minimum}"
+  for i, plant in @plants {
+    text.add("\nt{i},{plant.group.name},{@count([i], 0)},{@count([i], 1)}")
+    if plant.wish != :unnamed { options.add(" --{plant.wish.name} T{i}") }
+    if @is_in_base(plant.group) { full.add(" -s {plant.group.name}") }
+    if @is_hidden[Int(plant.group)] { options.add(" --hide-group {plant.group.name}") }
+  }
+
+  write_file("c.csv", text)
+  (full, "{full} {options}")
+}
+
+data Column { heading: Text, rows: List<Int> }
+
+// A plain model of the rules, which returns the summary's bands and then the silhouettes.
+fn Job.model(self) -> (List<Column>, List<Column>) {
+  var groups = List<GroupName>(), bands = List<Column>(), silhouettes = List<Column>()
+  for plant in @plants {
+    if @is_in_base(plant.group) { groups.push_unique(plant.group) }
+  }
+
+  for plant in @plants { groups.push_unique(plant.group) }
+  for group in groups {
+    rows = @rows().filter(i => @plants[i].group == group)
+    var rest = List<Int>()
+    for i in rows {
+      has_curve = match @plants[i].wish {
+        :show => true
+        :hide => false
+        :unnamed =>
+          not @is_hidden[Int(group)] and max(@percent([i], 0), @percent([i], 1)) >= F64(@minimum)
+      }
+
+      if has_curve { silhouettes.push(Column { heading: "t{i}", rows: [i] }) } else { rest.push(i) }
+    }
+
+    if not @is_in_base(group) { continue }
+    bands.push(Column { heading: "Total {group.name}", rows })
+    if @count(rest, 0) + @count(rest, 1) > 0 {
+      heading = "Other {group.name} ({rest.size.with_noun("taxon", "taxa")})"
+      silhouettes.push(Column { heading, rows: rest })
+    }
+  }
+
+  (bands, silhouettes)
+}
+
+test "for any choice, the curves table and the diagram agree with a plain model" (job: Job)
+    with scenarios {
+  (bands, silhouettes) = job.model()
+  columns = bands + silhouettes
+  with_pond(() => {
+    (_, command) = job.prepare()
+    table_text = run_command("{command} --make curves").stdout
+    cells = table_text.lines().map(line => line.split(',').list())
+    expect cells[0][3..].join(",") == columns.map(column => column.heading).join(",")
+
+    image = run_command(command).stdout
+    (stack, drawn) = (summary_bands(image), plots(image))
+    expect drawn.map(plot => plot.name) == silhouettes.map(column => column.heading)
+    expect stack.size == bands.size
+    for i in 1..stack.size { expect stack[i].left == stack[i - 1].right }
+
+    (left, right) = (stack[0].left, stack[stack.size - 1].right)
+    far_end = drawn[drawn.size - 1].right
+    expect left[0].x == left[1].x and right[0].x == right[1].x
+    expect is_drawn_as(right[0].x - left[0].x, 100.0 * F64(job.scale), far_end)
+    expect bottom_marks(image, left[0].x, right[0].x).last()?.label == "100"
+
+    for sample in 0..2 {
+      for i, column in columns {
+        printed = measure.number_in(cells[1 + sample][3 + i])
+        expect -0.005 + 1e-9 < printed - job.percent(column.rows, sample) < 0.005 + 1e-9
+      }
+
+      // Percentages are cut to 4 places before they're drawn.
+      for i, column in silhouettes {
+        percent = (job.percent(column.rows, sample) * 1e4 + 1e-6).floor() / 1e4
+        expect is_drawn_as(drawn[i].silhouette[sample], percent * F64(job.scale), far_end)
+      }
+
+      for i, band in stack {
+        rows = bands[..i + 1].flat_map(column => column.rows)
+        percent = (job.percent(rows, sample) * 1e4 + 1e-6).floor() / 1e4
+        expect is_drawn_as(band.right[sample].x - left[0].x, percent * F64(job.scale), far_end)
+      }
+    }
+  })
+}
+
+test "no choice changes the other tables, the ages, the zones, the tree or a color" (job: Job)
+    with scenarios {
+  with_pond(() => {
+    (full, chosen) = job.prepare()
+    for make in ["percentages", "zones"] {
+      expect run_command("{chosen} --make {make}") == run_command("{full} --make {make}")
+    }
+
+    (before, after) = (run_command(full), run_command(chosen))
+    expect (after.exit_code, after.stderr) == (0, before.stderr)
+    expect side_marks(after.stdout, "age") == side_marks(before.stdout, "age")
+    expect labels(after.stdout, "zone") == labels(before.stdout, "zone")
+    for class in ["zone-line", "branch"] {
+      expect shapes(after.stdout, class).map(line => line.map(point => point.y))
+        == shapes(before.stdout, class).map(line => line.map(point => point.y))
+    }
+
+    for i, group in labels(after.stdout, "group middle") {
+      position = labels(before.stdout, "group middle").find(group) else panic("it was drawn before")
+      expect colors(after.stdout, "group-bar")[i] == colors(before.stdout, "group-bar")[position]
+    }
   })
 }

@@ -57,6 +57,14 @@ def test_large_core():
     assert len(find(image, "silhouette")) == taxa
     assert len(find(image, "branch")) == samples - 1
 
+    choice = ["large.csv", "-s", "Trees", "--hide-group", "Trees", "--show", "Taxon 7", "--summary"]
+    image = draw(*choice)
+    assert (len(find(image, "summary-band")), len(find(image, "silhouette"))) == (1, 2)
+
+    header, *rows = (row.split(",")[3:] for row in run(*choice, "--make", "curves").splitlines())
+    assert header == ["Total Trees", "Taxon 7", "Other Trees (299 taxa)"]
+    assert [row[0] for row in rows] == ["100"] * samples
+
 
 test_example()
 test_large_core()
