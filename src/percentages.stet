@@ -112,7 +112,7 @@ fn spectrum_of(taxa: [Taxon], chosen_groups: [Text], sample: counts.Sample) -> S
   }
 }
 
-spec fn is_spectrum_of(
+pub spec fn is_spectrum_of(
   spectrum: Spectrum,
   taxa: [Taxon],
   chosen_groups: [Text],
@@ -145,6 +145,36 @@ pub fn Percentages.new(core: Core, chosen_groups: [Text]) -> Percentages {
 // The total count of the taxa at these positions, in hundredths of a grain.
 pub spec fn total_of(counts: [Count], taxa: [Int]) -> Int {
   taxa.sum(taxon => if counts.get(taxon) is some(count) { count.units } else { 0 })
+}
+
+// The taxa of the chosen groups add up to the base count, in whatever order they're listed.
+pub proof fn base_is_the_whole(
+  taxa: [Taxon],
+  chosen_groups: [Text],
+  counts: [Count],
+  positions: [Int],
+) {
+  require counts.size <= taxa.size
+  require every i in 0..counts.size {
+    positions.count_of(i) == if chosen_groups.has(taxa[i].group) { 1 } else { 0 }
+  }
+
+  claim total_of(counts, positions) == chosen_total(taxa, chosen_groups, counts)
+
+  if counts.size > 0 {
+    base_is_the_whole(taxa, chosen_groups, counts[..counts.size - 1], positions)
+    total_without_last(counts, positions)
+  }
+}
+
+proof fn total_without_last(counts: [Count], taxa: [Int]) {
+  require counts.size > 0
+
+  spec last = counts.size - 1
+  claim total_of(counts, taxa)
+    == total_of(counts[..last], taxa) + taxa.count_of(last) * counts[last].units
+
+  if taxa.size > 0 { total_without_last(counts, taxa[..taxa.size - 1]) }
 }
 
 // The total count of these taxa over the base count, rounded down to a Percent's units.
