@@ -33,6 +33,34 @@ vary, so give `--zones` for such a core.
 
 `--help` lists the options for size, scale and magnification.
 
+## Fitting a page
+The diagram above is 2,049 pixels wide. Don't delete rows to narrow it, since that changes the
+percentages and the zones. Choose what's drawn instead, which changes neither. This one is 1,071 by 745
+pixels, and an A4 page on its side is 1,123 by 794:
+
+    tmp/pollen example/counts.csv -s Trees -s Shrubs -s Herbs -d example/dates.csv --reject HM-8 \
+      --summary --min 20 --show Cerealia-type --hide-group Spores --hide-group Aquatics \
+      --scale 0.6 --height 400 -o tmp/page.svg
+
+The first of these that applies decides whether a taxon gets its own curve:
+1. `--show TAXON` gives it one.
+2. `--hide TAXON` or `--hide-group GROUP` denies it one.
+3. It gets one if it reaches `--min N` percent in some sample. N is 0 to 100, with at most four places,
+   and 0 by default. Exactly 2% reaches 2, and 1.996% doesn't.
+
+The options that take names can be repeated, and ignore case and spacing as `-s` does.
+
+In each group of the base count, the taxa without curves are pooled into a last silhouette, such as
+`Other Herbs (4 taxa)`. It's drawn whatever `--min` says, unless it has no grains. Outside the base
+count nothing is pooled, and a group with nothing to draw is left out. Every group keeps its color, and
+a caption says how many taxa have their own curves.
+
+`--summary` opens the diagram with a panel from 0 to 100%. Each group of the base count is a band across
+it, which shows the whole group, whatever is hidden.
+
+`--make curves` gives the numbers behind the picture as CSV, with a column for each silhouette. With
+`--summary`, a column such as `Total Trees` for each band comes first.
+
 ## The files
 Both are UTF-8, with commas, semicolons or tabs between cells, and a point in decimals.
 
@@ -64,8 +92,8 @@ without its `--reject`.
 | Exit code | Meaning |
 |-|-|
 | 0 | Done |
-| 1 | A file has a mistake, or lacks a group or date that you named. Nothing is made |
-| 2 | An option is wrong, or a file can't be read or written |
+| 1 | A file has a mistake, or lacks a taxon, group or date that you named. Nothing is made |
+| 2 | An option is wrong, a taxon is both shown and hidden, or a file can't be read or written |
 | 3 | Dates run backward. The output is made without ages |
 
 ## What's proved
@@ -86,10 +114,21 @@ without its `--reject`.
   is that costs which are equal on paper tie.
 - **The zones** are the clusters that are left when the tree's last merges are undone. They're
   unbroken runs of samples, there are as many as were asked for, and each sample is in exactly one.
-- **The panels.** Each plant has exactly one, in its own group. The width worked out for every
-  silhouette is its percentage times the one scale. A plant has an outline exactly when it rises
-  above 0% and stays below the `--rare` limit. That's its silhouette times the magnification, and
-  neither is wider than its panel. The proof stops at those widths, before they're drawn.
+- **Which taxa get curves** follows the three rules above. Exactly the choices with an unknown name, or
+  with one that's both shown and hidden, are found to be wrong. That the run then stops is only tested.
+- **The curves.** A taxon that gets a curve has exactly one, in its own group, under its own name and
+  with its own percentages. A group has a pool exactly when it's in the base count and its other taxa
+  have grains, and the pool holds just those taxa. So every grain of the base count is in exactly one
+  curve. The order within a group, and a pool's heading, are only tested.
+- **The panels.** Each curve has exactly one. Its percentage is its taxa's total count over the base
+  count, rounded down to four places, and the width worked out for its silhouette is that times the one
+  scale. It has an outline exactly when it rises above 0% and stays below the `--rare` limit. That's its
+  silhouette times the magnification, and neither is wider than its panel. The proof stops at those
+  widths, before they're drawn.
+- **The summary.** Every grain of the base count is in exactly one of that count's groups. When those
+  are stacked, each edge is at the percentage of all the grains to its left times the scale, and the last
+  is at exactly 100%. That they're the groups drawn, between those edges and at the silhouettes' scale,
+  is only tested.
 - **Reversed dates.** Among the dates that you haven't rejected, every one that's younger than a date
   above it or older than one below is in a flagged pair, and every such pair really runs backward.
   Then there's no age model to take ages from, and each pair is reported before any output is printed
@@ -103,12 +142,15 @@ Besides what's named above:
 - That the command hands your options, and each step's result, to the next step.
 - The broken-stick choice of how many zones, which is compared with a plain version on generated
   cores, and the zones' names.
+- That choosing what's drawn leaves the other tables, the ages, the zones, the tree and the colors alone.
+  That's tried on generated cores and choices, where the silhouettes, the bands and the curves table
+  are also compared with a plain version.
 - The messages for mistakes, the exit codes and the CSV tables.
 - All of the drawing. Tests measure the finished SVG: the widths and the depth, percent and age ticks
-  on generated cores, scales, heights and dates, and the names, group bars, zones, tree and date
-  markers on examples. Room for text is estimated, and checked against one font's Latin, Greek and
-  Cyrillic letters.
+  on generated cores, scales, heights and dates, and the names, group bars, key, captions, zones, tree
+  and date markers on examples. Room for text is estimated, and checked against one font's Latin, Greek
+  and Cyrillic letters.
 
 Indexes and arithmetic that aren't proved safe are checked at run time. A core of 10,000 samples
-and 300 plant types takes about 2 seconds and 320 MB. The time to build the tree grows with the square
+and 300 plant types takes about 2 seconds and 340 MB. The time to build the tree grows with the square
 of the number of samples.

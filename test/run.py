@@ -1,5 +1,6 @@
 #!/usr/bin/env python3
 """Runs the built program on the example and on a very large core, and reads its SVG as XML."""
+import hashlib
 import os
 import random
 import subprocess
@@ -37,6 +38,15 @@ def test_example():
     assert [int(label.text) for label in find(image, "age")] == list(range(0, 15000, 1000))
     assert len(find(image, "silhouette")) == 23
     assert len(find(image, "zone-line")) == 3
+
+    # With no choice of curves, the diagram is the same as before there was one, byte for byte.
+    full = run(*command, "--reject", "HM-8")
+    assert hashlib.sha256(full.encode()).hexdigest().startswith("f43a1fbe005f5da4")
+
+    # This is README.md's diagram for an A4 page.
+    choice = "--summary --min 20 --show Cerealia-type --hide-group Spores --hide-group Aquatics"
+    page = draw(*command, *f"--reject HM-8 {choice} --scale 0.6 --height 400".split()).getroot()
+    assert int(page.get("width")) <= 1123 and int(page.get("height")) <= 794
 
 
 def test_large_core():
