@@ -1,7 +1,9 @@
 # Notes
 
 ## Open questions
-None.
+- Should pieces that share a name, but have another name between them, be one zone? The ticket for
+  `--subzones` says that pieces with the same name are, but that zone would be broken, against SPEC.md
+  and rule 2. So only neighbors are joined: `Pinus`, `Betula`, `Pinus` reads 1, 2, 3, and not 1a, 2, 1b.
 
 ## Rules that must always hold
 1. Only the plant groups that we chose enter a sample's base count, and every percentage is a count
@@ -18,6 +20,9 @@ None.
    pool, and in exactly one band of any summary.
 10. Choosing what's drawn never changes a base count, a taxon's percentage, an age or a zone.
 11. Pools and bands have the same width per percent as every other silhouette.
+12. `--subzones` never moves a line, and never changes a name, a percentage, an age or the tree.
+13. All the subzones of a zone have the same name.
+14. No two pieces have the same number and letter, and the diagram and the table agree on them.
 
 ## Other rules
 - Depths and dates may come in any order. A core needs two depths, and a dates file needs two dates
@@ -54,14 +59,17 @@ None.
   Costs come from percentages cut to 4 places.
 - "Most similar" means CONISS (Grimm 1987), on the square roots of the proportions of all the plants
   in the base count.
-- Unless the lab gives one, the number of zones is the one that's furthest ahead of the broken-stick
-  model (Bennett 1996). Only a piece that's longer than the mean can add a zone.
-- Zones are numbered from the bottom, and named for the two most abundant taxa in the base count.
+- Unless the lab gives one, the number of pieces is the one that's furthest ahead of the broken-stick
+  model (Bennett 1996). Only a part of the stick that's longer than the mean can add one.
+- The core is cut into pieces, each named for its two most abundant taxa in the base count. Each is a
+  zone, but with `--subzones`, neighbors whose names read the same are the subzones of one.
+- Zones are numbered, and their subzones lettered, from the bottom.
+- The column of zone labels is as wide as its longest, so letters can shift the whole tree sideways.
 - A zone line is halfway between two samples. The zone table gives the first and last samples instead.
 - The depth axis has at least two numbers, no finer than 0.001 cm. A percent axis that reaches no
   round number is numbered at its end, and an age axis with fewer than two is numbered at both ends.
 - Labels that would overlap are left out. A flagged date wins over a sound one, a sound one over a
-  rejected one, and a thicker zone over a thinner. At one depth, a date in use hides a rejected one.
+  rejected one, and a thicker piece over a thinner. At one depth, a date in use hides a rejected one.
 - Tables round percentages to 2 places, with halves going up.
 - Tables put `'` before a name that a spreadsheet would run.
   A row that has such a name, or a negative number, has all its cells quoted.
