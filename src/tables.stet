@@ -4,7 +4,7 @@ import ./counts { Depth, depth_text }
 import ./curves { Curve }
 import ./dates { AgeModel }
 import ./percentages { Percent, Percentages, Spectrum }
-import ./zones { Zone, zone_number }
+import ./zones { Piece, zone_number }
 
 fn percent_text(percent: Percent) -> Text {
   rounded = percent.round(2, :half_up) else panic("a percentage is far from its type's limit")
@@ -51,7 +51,7 @@ pub fn curve_table(percentages: Percentages, curves: [Curve], ages: AgeModel?) -
 }
 
 // A row for each zone, with the depths and ages of its first and last samples.
-pub fn zone_table(percentages: Percentages, zones: [Zone], ages: AgeModel?) -> Text {
+pub fn zone_table(percentages: Percentages, zones: [Piece], ages: AgeModel?) -> Text {
   var out = csv.Writer.for_people(',', line_ending: :lf)
   out.write_row([
     "zone", "top depth", "bottom depth", "top age", "bottom age", "samples", "leading taxa",

@@ -3,14 +3,14 @@ import ./clustering { Tree }
 import ./figure { Figure, Label, tick_length, ticks, uncrowded, width_of }
 import ./percentages { Percentages }
 import ./svg { Point }
-import ./zones { Zone, zone_number }
+import ./zones { Piece, zone_number }
 
 const padding = 8.0
 const tree_width = 200.0
 const tree_tick_spacing = 25.0
 
 // Where there isn't room to name every zone, the thickest win.
-fn zone_labels(percentages: Percentages, zones: [Zone], edges: [F64]) -> List<Label> {
+fn zone_labels(percentages: Percentages, zones: [Piece], edges: [F64]) -> List<Label> {
   by_thickness = List.filled_by(zones.size, i => i).sorted_by(i => edges[i] - edges[i + 1])
   uncrowded(by_thickness.map(i => Label {
     y: (edges[i] + edges[i + 1]) / 2.0,
@@ -70,7 +70,7 @@ pub fn draw(
   edit figure: Figure,
   percentages: Percentages,
   tree: Tree,
-  zones: [Zone],
+  zones: [Piece],
   lines_from: F64,
 ) {
   levels = percentages.spectra.map(spectrum => figure.y(F64(spectrum.depth)))

@@ -3,13 +3,13 @@ import ./clustering { Merge, Tree }
 import ./percentages { Percentages }
 
 // The samples `start..end`, counting from the top of the core.
-pub data Zone { start: Int, end: Int }
+pub data Piece { start: Int, end: Int }
 
 // Zones are numbered from the bottom up, in the order that their sediment was laid down.
-pub fn zone_number(zones: [Zone], index: Int) -> Int { zones.size - index }
+pub fn zone_number(zones: [Piece], index: Int) -> Int { zones.size - index }
 
-// Names a zone for the two taxa in the base count that are most abundant in it.
-pub fn Zone.name(self, percentages: Percentages) -> Text {
+// Names a piece for the two taxa in the base count that are most abundant in it.
+pub fn Piece.name(self, percentages: Percentages) -> Text {
   spectra = percentages.spectra[@start..@end]
   var totals = percentages.taxa_in_base()
     .map(taxon => (taxon, spectra.sum(spectrum => spectrum.percents[taxon])))
@@ -18,25 +18,25 @@ pub fn Zone.name(self, percentages: Percentages) -> Text {
   totals.first_items(2).map(((taxon, _)) => percentages.taxa[taxon].name).join("–")
 }
 
-// Whether the zones follow one another from the first sample to the last, and none is empty.
-spec fn divides_core(zones: [Zone], sample_count: Int) -> Bool {
-  zones.size > 0
-    and zones[0].start == 0
-    and zones[zones.size - 1].end == sample_count
-    and (every zone in zones { zone.start < zone.end })
-    and every i in 1..zones.size { zones[i - 1].end == zones[i].start }
+// Whether the pieces follow one another from the first sample to the last, and none is empty.
+spec fn divides_core(pieces: [Piece], sample_count: Int) -> Bool {
+  pieces.size > 0
+    and pieces[0].start == 0
+    and pieces[pieces.size - 1].end == sample_count
+    and (every piece in pieces { piece.start < piece.end })
+    and every i in 1..pieces.size { pieces[i - 1].end == pieces[i].start }
 }
 
-// No sample is left out of the zones, or put in two of them.
-pub proof fn each_sample_has_one_zone(zones: [Zone], sample_count: Int, sample: Int) {
-  require divides_core(zones, sample_count)
+// No sample is left out of the pieces, or put in two of them.
+pub proof fn each_sample_has_one_piece(pieces: [Piece], sample_count: Int, sample: Int) {
+  require divides_core(pieces, sample_count)
 
-  claim zones.count(zone => zone.start <= sample < zone.end)
+  claim pieces.count(piece => piece.start <= sample < piece.end)
     == if 0 <= sample < sample_count { 1 } else { 0 }
 
-  last = zones.size - 1
+  last = pieces.size - 1
   if last > 0 {
-    each_sample_has_one_zone(zones[..last], zones[last].start, sample)
+    each_sample_has_one_piece(pieces[..last], pieces[last].start, sample)
   }
 }
 
@@ -47,53 +47,53 @@ spec fn cluster_of(merges: [Merge], sample: Int) -> Int {
   if before > last.upper { before - 1 } else { before }
 }
 
-// Whether each zone holds only samples that these merges put in the cluster at its position.
-spec fn are_clusters(zones: [Zone], merges: [Merge]) -> Bool {
-  every position, zone in zones {
-    every sample in zone.start..zone.end { cluster_of(merges, sample) == position }
+// Whether each piece holds only samples that these merges put in the cluster at its position.
+spec fn are_clusters(pieces: [Piece], merges: [Merge]) -> Bool {
+  every position, piece in pieces {
+    every sample in piece.start..piece.end { cluster_of(merges, sample) == position }
   }
 }
 
-// Returns the clusters as they were when `zone_count` of them were left, from the top down.
-pub fn cut(tree: Tree, zone_count: Int) -> List<Zone> {
-  require 1 <= zone_count <= tree.sample_count()
-  claim result.size == zone_count
+// Returns the clusters as they were when `piece_count` of them were left, from the top down.
+pub fn cut(tree: Tree, piece_count: Int) -> List<Piece> {
+  require 1 <= piece_count <= tree.sample_count()
+  claim result.size == piece_count
   claim divides_core(result, tree.sample_count())
-  claim are_clusters(result, tree.merges[..tree.sample_count() - zone_count])
+  claim are_clusters(result, tree.merges[..tree.sample_count() - piece_count])
 
   sample_count = tree.sample_count()
-  var zones = List.filled_by(sample_count, i => Zone { start: i, end: i + 1 })
-  for step in 0..sample_count - zone_count {
-    // The zones start as single samples, and joining two neighbors leaves no gap or overlap.
-    invariant divides_core(zones, sample_count)
-    invariant are_clusters(zones, tree.merges[..step])
+  var pieces = List.filled_by(sample_count, i => Piece { start: i, end: i + 1 })
+  for step in 0..sample_count - piece_count {
+    // The pieces start as single samples, and joining two neighbors leaves no gap or overlap.
+    invariant divides_core(pieces, sample_count)
+    invariant are_clusters(pieces, tree.merges[..step])
 
     upper = tree.merges[step].upper
-    lower = zones.remove(upper + 1)
-    zones[upper].end = lower.end
+    lower = pieces.remove(upper + 1)
+    pieces[upper].end = lower.end
   }
 
-  zones
+  pieces
 }
 
-// Undoes merges, last first, and sets what each cost against the matching piece of a stick that's
-// broken at random (Bennett 1996). Returns the number of zones that's furthest ahead of the stick.
-// Stopping at the first merge that falls short would often find one zone where vegetation changes
+// Undoes merges, last first, and sets what each cost against the matching part of a stick that's
+// broken at random (Bennett 1996). Returns the number of pieces that's furthest ahead of the stick.
+// Stopping at the first merge that falls short would often find one piece where vegetation changes
 // and then comes back, since it takes two cuts to show that.
 pub fn broken_stick_count(tree: Tree) -> Int {
   claim 1 <= result <= tree.sample_count()
 
-  piece_count = tree.merges.size
-  mean_piece = tree.total_cost() / F64(piece_count)
+  part_count = tree.merges.size
+  mean_part = tree.total_cost() / F64(part_count)
 
-  // The kth longest of n pieces is expected to be 1/k + … + 1/n times the mean.
+  // The kth longest of n parts is expected to be 1/k + … + 1/n times the mean.
   var factor = 0.0
-  for k in 1..=piece_count { factor += 1.0 / F64(k) }
+  for k in 1..=part_count { factor += 1.0 / F64(k) }
 
   var lead = 0.0, best_lead = 0.0, best_count = 1
-  for k in 1..=piece_count {
-    if factor <= 1.0 { break }  // Even noise beats the short pieces.
-    lead += tree.merges[piece_count - k].cost - factor * mean_piece
+  for k in 1..=part_count {
+    if factor <= 1.0 { break }  // Even noise beats the short parts.
+    lead += tree.merges[part_count - k].cost - factor * mean_part
     if lead > best_lead {
       best_lead = lead
       best_count = k + 1

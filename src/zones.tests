@@ -28,16 +28,16 @@ test "asking for one more zone splits one, and moves no boundary" {
 
 test "a zone is named for what grew in it" {
   percentages = pine_core([255, 100, 0])
-  expect Zone { start: 0, end: 1 }.name(percentages) == "Pine"
-  expect Zone { start: 1, end: 3 }.name(percentages) == "Grass–Pine"
+  expect Piece { start: 0, end: 1 }.name(percentages) == "Pine"
+  expect Piece { start: 1, end: 3 }.name(percentages) == "Grass–Pine"
 }
 
-// How far `zone_count` zones are ahead of the broken stick, with each piece worked out afresh.
+// How far `zone_count` zones are ahead of the broken stick, with each part worked out afresh.
 fn lead_over_stick(tree: Tree, zone_count: Int) -> F64 {
   costs = tree.merges.map(merge => merge.cost)
   var share = 0.0
-  for piece in 1..zone_count {
-    for i in piece..=costs.size { share += 1.0 / F64(i * costs.size) }
+  for part in 1..zone_count {
+    for i in part..=costs.size { share += 1.0 / F64(i * costs.size) }
   }
 
   costs.last_items(zone_count - 1).sum() - share * costs.sum()
@@ -47,16 +47,16 @@ type PineCounts = List<u8> where 2 <= it.size <= 60  // The model takes cubic ti
 
 test "the number of zones is the one that's furthest ahead of the broken stick" (pine: PineCounts) {
   tree = Tree(pine_core(pine))
-  piece_count = tree.merges.size
+  part_count = tree.merges.size
 
-  // Only the pieces that are longer than the mean can add a zone.
-  long_pieces = List
-    .filled_by(piece_count, i => i + 1)
-    .count(piece => List.filled_by(piece_count - piece + 1, i => 1.0 / F64(piece + i)).sum() > 1.0)
+  // Only the parts that are longer than the mean can add a zone.
+  long_parts = List
+    .filled_by(part_count, i => i + 1)
+    .count(part => List.filled_by(part_count - part + 1, i => 1.0 / F64(part + i)).sum() > 1.0)
 
   chosen = broken_stick_count(tree)
-  expect chosen <= long_pieces + 1
-  for other in 1..=long_pieces + 1 {
+  expect chosen <= long_parts + 1
+  for other in 1..=long_parts + 1 {
     expect lead_over_stick(tree, other) <= lead_over_stick(tree, chosen) + 1e-9
   }
 }
