@@ -10,7 +10,7 @@ import ./percentages { Percentages }
 import ./silhouettes
 import ./summary
 import ./zonation
-import ./zones { Piece }
+import ./zones { Zone }
 
 pub type Height = Int where 100 <= it <= 1_000_000
 
@@ -26,7 +26,7 @@ pub fn draw(
   percentages: Percentages,
   groups: [Group],
   tree: Tree,
-  zones: [Piece],
+  zones: [Zone],
   dating: Dating?,
   look: Look,
 ) -> Text {

@@ -6,7 +6,7 @@ import ./measure {
   number_in, plots, shapes, side_marks, side_span, summary_bands, texts, widths,
 }
 import ./panels
-import ./zones { broken_stick_count, cut }
+import ./zones { broken_stick_count, cut, gather }
 
 const pond = """
   taxon,group,0,10,30,50
@@ -28,10 +28,21 @@ fn all_curves(percentages: Percentages) -> List<Group> {
   curves.arrange(percentages, percentages.taxa.map(_ => true))
 }
 
+fn plain_zones(percentages: Percentages, tree: Tree, zone_count: Int) -> List<Zone> {
+  gather(percentages, cut(tree, zone_count), allows_subzones: false)
+}
+
 fn draw_pond(zone_count: Int = 2, text: Str = pond, dating: Dating? = none) -> Text {
   percentages = Percentages(counts.parse(text), ["Trees", "Herbs"])
   tree = Tree(percentages)
-  draw(percentages, all_curves(percentages), tree, cut(tree, zone_count), dating, look)
+  draw(
+    percentages,
+    all_curves(percentages),
+    tree,
+    plain_zones(percentages, tree, zone_count),
+    dating,
+    look,
+  )
 }
 
 test "every silhouette has the same width per percent, at its samples' depths" {
@@ -296,7 +307,7 @@ test "any core can be drawn, with any dates and any look" (
     percentages,
     all_curves(percentages),
     tree,
-    cut(tree, broken_stick_count(tree)),
+    plain_zones(percentages, tree, broken_stick_count(tree)),
     dating,
     any_look,
   )
@@ -317,7 +328,14 @@ test "any core can be drawn, with any dates and any look" (
 
 fn draw_undated(percentages: Percentages, any_look: Look) -> Text {
   tree = Tree(percentages)
-  draw(percentages, all_curves(percentages), tree, cut(tree, 1), none, any_look)
+  draw(
+    percentages,
+    all_curves(percentages),
+    tree,
+    plain_zones(percentages, tree, 1),
+    none,
+    any_look,
+  )
 }
 
 test "at any scale, the silhouettes, outlines and percent axes all keep to it" (
@@ -453,7 +471,7 @@ fn draw_pond_without(names: [Text], any_look: Look = look) -> Text {
   percentages = Percentages(counts.parse(pond), ["Trees", "Herbs"])
   groups = curves.arrange(percentages, percentages.taxa.map(taxon => not names.has(taxon.name)))
   tree = Tree(percentages)
-  draw(percentages, groups, tree, cut(tree, 2), none, any_look)
+  draw(percentages, groups, tree, plain_zones(percentages, tree, 2), none, any_look)
 }
 
 test "a pool is drawn like a taxon, at the end of its group's bar" {

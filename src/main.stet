@@ -24,7 +24,8 @@ data Options {
   sum: GroupNames,  // a group that enters the base count
   dates: cli.File?,  // CSV with the columns label, depth and age
   reject: List<Text>,  // a date to leave out of the ages
-  zones: ZoneCount?,  // how many zones, instead of using the broken-stick test
+  zones: ZoneCount?,  // how many zones or subzones, instead of using the broken-stick test
+  subzones: Bool,  // letter neighbors that share a name as the subzones of one zone
   min: Minimum = 0,  // the percentage that a taxon must reach to get its own curve
   show: List<Text>,  // a taxon that gets its own curve, despite --min and --hide-group
   hide: List<Text>,  // a taxon that gets no curve of its own
@@ -169,20 +170,24 @@ fn run(options: Options) -> u8 {
   percentages = read_percentages(options.counts, options.sum, choice)
   dating = options.dates.map(file => read_dating(file, options.reject))
   tree = Tree(percentages)
-  zone_count = options.zones else zones.broken_stick_count(tree)
-  if zone_count > tree.sample_count() {
-    return report(:bad_command, "can't make {zone_count} zones from {tree.sample_count()} samples")
+  piece_count = options.zones else zones.broken_stick_count(tree)
+  if piece_count > tree.sample_count() {
+    return report(:bad_command, "can't make {piece_count} zones from {tree.sample_count()} samples")
   }
 
-  core_zones = zones.cut(tree, zone_count)
+  pieces = zones.cut(tree, piece_count)
   note_outside_groups(percentages)
   exit_code = flag_reversals(dating)
   ages = dating?.age_model()
   groups = curves.arrange(percentages, choice.decide(percentages))
   output = match options.make {
-    :diagram => diagram.draw(percentages, groups, tree, core_zones, dating, options.look())
+    :diagram => {
+      core_zones = zones.gather(percentages, pieces, options.subzones)
+      diagram.draw(percentages, groups, tree, core_zones, dating, options.look())
+    }
     :percentages => tables.percentage_table(percentages, ages)
-    :zones => tables.zone_table(percentages, core_zones, ages)
+    :zones =>
+      tables.zone_table(percentages, zones.gather(percentages, pieces, options.subzones), ages)
     :curves => tables.curve_table(percentages, curves.all_drawn(groups, options.summary), ages)
   }
 

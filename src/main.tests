@@ -804,3 +804,129 @@ test "no choice changes the other tables, the ages, the zones, the tree or a col
     }
   })
 }
+
+const zones_header = "zone,top depth,bottom depth,top age,bottom age,samples,leading taxa"
+
+fn zones_printed(rows: [Text]) -> CommandResult {
+  CommandResult { stdout: "{zones_header}\n{rows.join("\n")}\n" }
+}
+
+fn run_core(text: Str, options: Str) -> CommandResult {
+  write_file("c.csv", text)
+  run_command("c.csv -s Trees {options}")
+}
+
+const pinewood = """
+  taxon,group,0,10,20,30,40,50,60,70,80,90,100,110
+  Pinus,Trees,5,6,50,52,70,68,50,49,20,21,2,3
+  Betula,Trees,5,4,30,29,30,32,30,30,75,73,18,20
+  Quercus,Trees,60,62,20,19,0,0,0,0,0,0,0,0
+  Poaceae,Herbs,30,28,0,0,0,0,20,21,5,6,80,77
+  """
+
+test "--subzones letters the pieces that share a name, and skips no number" with scenarios {
+  (option, codes) = each(("--subzones", "4 3c 3b 3a"), ("", "6 5 4 3"))
+  upper = codes.words().list()
+  with_pond(() => {
+    expect run_core(pinewood, "-s Herbs --zones 6 {option} --make zones") == zones_printed([
+      "{upper[0]},0,10,,,2,Quercus–Poaceae",
+      "{upper[1]},20,30,,,2,Pinus–Betula",
+      "{upper[2]},40,50,,,2,Pinus–Betula",
+      "{upper[3]},60,70,,,2,Pinus–Betula",
+      "2,80,90,,,2,Betula–Pinus",
+      "1,100,110,,,2,Poaceae–Betula",
+    ])
+  })
+}
+
+test "each zone's letters start again, and its subzones keep their ages" with scenarios {
+  text = """
+    taxon,group,0,10,20,30,40,50,60,70
+    Pinus,Trees,0,0,15,14,70,68,50,49
+    Betula,Trees,0,0,0,0,30,32,30,30
+    Quercus,Trees,70,72,55,57,0,0,0,0
+    Poaceae,Herbs,30,28,30,29,0,0,20,21
+    """
+  options = "-s Herbs -d d.csv --zones 4 --hide Betula --summary --subzones --make zones"
+  with_pond(() => {
+    write_file("d.csv", "label,depth,age\nA,0,100\nB,60,3100\n")
+    expect run_core(text, options) == zones_printed([
+      "2b,0,10,100,600,2,Quercus–Poaceae",
+      "2a,20,30,1100,1600,2,Quercus–Poaceae",
+      "1b,40,50,2100,2600,2,Pinus–Betula",
+      "1a,60,70,3100,,2,Pinus–Betula",
+    ])
+  })
+}
+
+// A core with a sample every 10 cm, in which birch makes up the rest of 100 grains.
+fn pine_and_birch(pine: [Int]) -> Text {
+  """
+    taxon,group,{List.filled_by(pine.size, i => "{10 * i}").join(",")}
+    Pinus,Trees,{pine.map(count => "{count}").join(",")}
+    Betula,Trees,{pine.map(count => "{100 - count}").join(",")}
+    """
+}
+
+test "a name with its taxa swapped, or with only the first, is another name" with scenarios {
+  with_pond(() => {
+    expect run_core(pine_and_birch([100, 80, 60, 40]), "--zones 4 --subzones --make zones")
+      == zones_printed([
+        "3,0,0,,,1,Pinus",
+        "2b,10,10,,,1,Pinus–Betula",
+        "2a,20,20,,,1,Pinus–Betula",
+        "1,30,30,,,1,Betula–Pinus",
+      ])
+  })
+}
+
+test "a name that comes back after another starts a new zone" with scenarios {
+  with_pond(() => {
+    expect run_core(pine_and_birch([80, 70, 20, 80]), "--zones 4 --subzones --make zones")
+      == zones_printed([
+        "3b,0,0,,,1,Pinus–Betula",
+        "3a,10,10,,,1,Pinus–Betula",
+        "2,20,20,,,1,Betula–Pinus",
+        "1,30,30,,,1,Pinus–Betula",
+      ])
+  })
+}
+
+test "after subzone z come aa and ab" with scenarios {
+  text = pine_and_birch(List.filled_by(28, i => 70 + i))
+  letters = "ab aa z y x w v u t s r q p o n m l k j i h g f e d c b a".words().list()
+  rows = List.filled_by(28, i => "1{letters[i]},{10 * i},{10 * i},,,1,Pinus–Betula")
+  with_pond(() => {
+    expect run_core(text, "--zones 28 --subzones --make zones") == zones_printed(rows)
+  })
+}
+
+test "a core of one piece has no letter" with scenarios {
+  with_pond(() => {
+    expect run_core(pine_and_birch([80, 80, 80]), "--subzones --make zones")
+      == zones_printed(["1,0,20,,,3,Pinus–Betula"])
+  })
+}
+
+test "subzones get no ages from dates that run backward" with scenarios {
+  expected = zones_printed([
+    "2b,0,0,,,1,Pinus–Betula",
+    "2a,10,10,,,1,Pinus–Betula",
+    "1,20,20,,,1,Betula–Pinus",
+  ])
+  with_pond(() => {
+    write_file("d.csv", "label,depth,age\nA,0,900\nB,20,400\n")
+    ended = run_core(pine_and_birch([90, 60, 20]), "-d d.csv --zones 3 --subzones --make zones")
+    expect (ended.exit_code, ended.stdout) == (3, expected.stdout)
+    expect ended.stderr.contains("younger")
+  })
+}
+
+test "--subzones is accepted with the other tables, and doesn't alter them" with scenarios {
+  text = "taxon,group,0,10\nPinus,Trees,180,30\nBetula,Trees,20,20\n"
+  make = each("percentages", "curves")
+  with_pond(() => {
+    expect run_core(text, "--zones 2 --subzones --make {make}")
+      == CommandResult { stdout: "depth,age,base count,Pinus,Betula\n0,,200,90,10\n10,,50,60,40\n" }
+  })
+}

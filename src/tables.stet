@@ -3,8 +3,9 @@ import csv
 import ./counts { Depth, depth_text }
 import ./curves { Curve }
 import ./dates { AgeModel }
+import ./numbering { piece_code }
 import ./percentages { Percent, Percentages, Spectrum }
-import ./zones { Piece, zone_number }
+import ./zones { Zone }
 
 fn percent_text(percent: Percent) -> Text {
   rounded = percent.round(2, :half_up) else panic("a percentage is far from its type's limit")
@@ -50,24 +51,26 @@ pub fn curve_table(percentages: Percentages, curves: [Curve], ages: AgeModel?) -
   })
 }
 
-// A row for each zone, with the depths and ages of its first and last samples.
-pub fn zone_table(percentages: Percentages, zones: [Piece], ages: AgeModel?) -> Text {
+// A row for each piece, with the depths and ages of its first and last samples.
+pub fn zone_table(percentages: Percentages, zones: [Zone], ages: AgeModel?) -> Text {
   var out = csv.Writer.for_people(',', line_ending: :lf)
   out.write_row([
     "zone", "top depth", "bottom depth", "top age", "bottom age", "samples", "leading taxa",
   ])
   for index, zone in zones {
-    top = percentages.spectra[zone.start].depth
-    bottom = percentages.spectra[zone.end - 1].depth
-    out.write_row([
-      "{zone_number(zones, index)}",
-      depth_text(top),
-      depth_text(bottom),
-      age_text(ages, top),
-      age_text(ages, bottom),
-      "{zone.end - zone.start}",
-      zone.name(percentages),
-    ])
+    for position, piece in zone.pieces {
+      top = percentages.spectra[piece.start].depth
+      bottom = percentages.spectra[piece.end - 1].depth
+      out.write_row([
+        piece_code(zones, index, position),
+        depth_text(top),
+        depth_text(bottom),
+        age_text(ages, top),
+        age_text(ages, bottom),
+        "{piece.end - piece.start}",
+        zone.name,
+      ])
+    }
   }
 
   out.take_text()

@@ -1,30 +1,47 @@
 // Draws the zones, and the merging tree that they were cut from.
 import ./clustering { Tree }
 import ./figure { Figure, Label, tick_length, ticks, uncrowded, width_of }
+import ./numbering { piece_code }
 import ./percentages { Percentages }
 import ./svg { Point }
-import ./zones { Piece, zone_number }
+import ./zones { Zone }
 
 const padding = 8.0
 const tree_width = 200.0
 const tree_tick_spacing = 25.0
 
-// Where there isn't room to name every zone, the thickest win.
-fn zone_labels(percentages: Percentages, zones: [Piece], edges: [F64]) -> List<Label> {
-  by_thickness = List.filled_by(zones.size, i => i).sorted_by(i => edges[i] - edges[i + 1])
-  uncrowded(by_thickness.map(i => Label {
-    y: (edges[i] + edges[i + 1]) / 2.0,
-    words: "{zone_number(zones, i)} · {zones[i].name(percentages)}",
-    class: "zone",
-  }))
+// Where there isn't room to name every piece, the thickest win.
+fn zone_labels(zones: [Zone], edges: [F64]) -> List<Label> {
+  var candidates = List<(F64, Label)>()
+  for index, zone in zones {
+    for position, piece in zone.pieces {
+      (top, bottom) = (edges[piece.start], edges[piece.end])
+      words = "{piece_code(zones, index, position)} · {zone.name}"
+      candidates.push((bottom - top, Label { y: (top + bottom) / 2.0, words, class: "zone" }))
+    }
+  }
+
+  candidates.sort_by(((thickness, _)) => -thickness)
+  uncrowded(candidates.map(((_, label)) => label))
 }
 
 // Bands carry the zones across their names and the tree, where lines would strike through them.
-fn draw_bands(edit figure: Figure, left: F64, edges: [F64]) {
-  for i in 1..edges.size {
-    class = if i % 2 == 1 { "band" } else { "pale-band" }
-    top_left = Point { x: left, y: edges[i - 1] }
-    figure.add(svg.rectangle(class, top_left, Point { x: figure.right, y: edges[i] }))
+fn draw_bands(edit figure: Figure, left: F64, zones: [Zone], edges: [F64]) {
+  for index, zone in zones {
+    class = if index % 2 == 0 { "band" } else { "pale-band" }
+    top_left = Point { x: left, y: edges[zone.start()] }
+    figure.add(svg.rectangle(class, top_left, Point { x: figure.right, y: edges[zone.end()] }))
+  }
+}
+
+fn draw_lines(edit figure: Figure, left: F64, zones: [Zone], edges: [F64]) {
+  for zone in zones {
+    for piece in zone.pieces {
+      if piece.start == 0 { continue }
+      y = edges[piece.start]
+      figure.add(svg.horizontal("zone-halo", left, figure.right, y))
+      figure.add(svg.horizontal("zone-line", left, figure.right, y))
+    }
   }
 }
 
@@ -70,21 +87,18 @@ pub fn draw(
   edit figure: Figure,
   percentages: Percentages,
   tree: Tree,
-  zones: [Piece],
+  zones: [Zone],
   lines_from: F64,
 ) {
   levels = percentages.spectra.map(spectrum => figure.y(F64(spectrum.depth)))
-  boundaries = zones[1..].map(zone => (levels[zone.start - 1] + levels[zone.start]) / 2.0)
-  for y in boundaries {
-    figure.add(svg.horizontal("zone-halo", lines_from, figure.right, y))
-    figure.add(svg.horizontal("zone-line", lines_from, figure.right, y))
-  }
+  midpoints = List.filled_by(levels.size - 1, i => (levels[i] + levels[i + 1]) / 2.0)
+  edges = [0.0] + midpoints + [figure.height]  // Sample i is between edges i and i + 1.
+  draw_lines(edit figure, lines_from, zones, edges)
 
-  edges = [0.0] + boundaries + [figure.height]
-  labels = zone_labels(percentages, zones, edges)
+  labels = zone_labels(zones, edges)
   labels_left = figure.add_column(width_of(labels) + 2.0 * padding)
   tree_left = figure.add_column(tree_width + padding)
-  draw_bands(edit figure, labels_left, edges)
+  draw_bands(edit figure, labels_left, zones, edges)
   figure.add_heading(labels_left + 2.0 * padding, "Zone")
   for label in labels { figure.add_label(labels_left + padding, label) }
   draw_tree(edit figure, tree_left, tree, levels)

@@ -1,12 +1,16 @@
-// Cuts the merging tree into zones.
+// Cuts the merging tree into pieces, and gathers those into zones.
 import ./clustering { Merge, Tree }
 import ./percentages { Percentages }
 
 // The samples `start..end`, counting from the top of the core.
 pub data Piece { start: Int, end: Int }
 
-// Zones are numbered from the bottom up, in the order that their sediment was laid down.
-pub fn zone_number(zones: [Piece], index: Int) -> Int { zones.size - index }
+// Its pieces run from the top down. If there are several, they're its subzones.
+pub data Zone { name: Text, pieces: List<Piece> } where pieces.size > 0
+
+pub fn Zone.start(self) -> Int { @pieces[0].start }
+
+pub fn Zone.end(self) -> Int { @pieces[@pieces.size - 1].end }
 
 // Names a piece for the two taxa in the base count that are most abundant in it.
 pub fn Piece.name(self, percentages: Percentages) -> Text {
@@ -74,6 +78,22 @@ pub fn cut(tree: Tree, piece_count: Int) -> List<Piece> {
   }
 
   pieces
+}
+
+// Makes a zone of each piece, or with subzones, of each run of pieces that share a name. A name
+// that comes back after another starts a new zone, since a zone has to be unbroken.
+pub fn gather(percentages: Percentages, pieces: [Piece], allows_subzones: Bool) -> List<Zone> {
+  var zones = List<Zone>()
+  for piece in pieces {
+    name = piece.name(percentages)
+    if allows_subzones and zones.last()?.name == name {
+      zones[zones.size - 1].pieces.push(piece)
+    } else {
+      zones.push(Zone { name, pieces: [piece] })
+    }
+  }
+
+  zones
 }
 
 // Undoes merges, last first, and sets what each cost against the matching part of a stick that's
