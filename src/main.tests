@@ -2,7 +2,9 @@
 import server/scenarios { CommandResult, read_file, run_command, write_file }
 import ./measure {
   bottom_marks, colors, is_drawn_as, labels, marks_text, plots, shapes, side_marks, summary_bands,
+  texts,
 }
+import ./svg { Point }
 
 const pond = """
   taxon,group,10,20,30,40
@@ -929,4 +931,113 @@ test "--subzones is accepted with the other tables, and doesn't alter them" with
     expect run_core(text, "--zones 2 --subzones --make {make}")
       == CommandResult { stdout: "depth,age,base count,Pinus,Betula\n0,,200,90,10\n10,,50,60,40\n" }
   })
+}
+
+const subzone_caption = "Dotted lines divide subzones."
+
+fn line_levels(image: Str, class: Str) -> List<F64> { shapes(image, class).map(line => line[0].y) }
+
+fn band_spans(image: Str, class: Str) -> List<(F64, F64)> {
+  shapes(image, class).map(band => (band[0].y, band[2].y))
+}
+
+test "subzones have their own labels, dotted lines between them, and one shade" with scenarios {
+  with_pond(() => {
+    image = run_core(pinewood, "-s Herbs --zones 6 --subzones --height 110").stdout
+    expect texts(image, "zone")
+        .sorted_by(label => label.y)
+        .map(label => "{label.words}@{label.level()}")
+      == [
+        "4 · Quercus–Poaceae@7.5",
+        "3c · Pinus–Betula@25",
+        "3b · Pinus–Betula@45",
+        "3a · Pinus–Betula@65",
+        "2 · Betula–Pinus@85",
+        "1 · Poaceae–Betula@102.5",
+      ]
+    expect line_levels(image, "zone-line") == [15.0, 75.0, 95.0]
+    expect line_levels(image, "subzone-line") == [35.0, 55.0]
+    expect band_spans(image, "band") == [(0.0, 15.0), (75.0, 95.0)]
+    expect band_spans(image, "pale-band") == [(15.0, 75.0), (95.0, 110.0)]
+    expect labels(image, "caption").last() == subzone_caption
+  })
+}
+
+// A plain model of the rules, which works up from the bottom of the core. It takes the pieces'
+// names from the top down, and gives their numbers and letters in that order.
+fn model_codes(names: [Str]) -> List<(Int, Text)> {
+  var codes = List<(Int, Text)>(), number = 0, letter = 0
+  for i, name in reverse names {
+    is_like_below = names.get(i + 1) == name
+    is_like_above = names.get(i - 1) == name
+    if not is_like_below { number += 1 }
+    letter = if is_like_below { letter + 1 } else { 0 }
+    suffix = if is_like_below or is_like_above { "abcdefghijkl"[letter..letter + 1] } else { "" }
+    codes.insert(0, (number, suffix))
+  }
+
+  codes
+}
+
+// These give the three names, with two ways to get one of them.
+table Stand | pine: Int {
+  pure      | 100
+  piney     | 80
+  mixed     | 60
+  birchy    | 30
+}
+
+type Stands = List<Stand> where 2 <= it.size <= 12
+
+test "on any core, --subzones changes just the codes, the kinds of line, the shades and a caption" (
+  stands: Stands,
+  merges: u8,
+) with scenarios {
+  text = pine_and_birch(stands.map(stand => stand.pine))
+  options = "-d dates.csv --reject B --summary --zones {stands.size - merges % stands.size}"
+  with_pond(() => {
+    plain_table = run_core(text, "{options} --make zones").stdout
+    rows = plain_table.lines()[1..].map(row => row.split(',').list())
+    names = rows.map(cells => cells[6])
+    codes = model_codes(names)
+    expect run_core(text, "{options} --subzones --make zones") == zones_printed(
+      List.filled_by(rows.size, i => "{codes[i].0}{codes[i].1},{rows[i][1..].join(",")}")
+    )
+
+    plain = run_core(text, options).stdout
+    image = run_core(text, "{options} --subzones").stdout
+    expect texts(image, "zone").sorted_by(label => label.y).map(label => label.words)
+      == List.filled_by(rows.size, i => "{codes[i].0}{codes[i].1} · {names[i]}")
+
+    var dashed = List<List<Point>>(), dotted = List<List<Point>>()
+    for i, line in shapes(plain, "zone-line") {
+      if codes[i].0 == codes[i + 1].0 { dotted.push(line) } else { dashed.push(line) }
+    }
+
+    expect (shapes(image, "zone-line"), shapes(image, "subzone-line")) == (dashed, dotted)
+    edges = [0.0] + dashed.map(line => line[0].y) + [600.0]
+    shades = [band_spans(image, "band"), band_spans(image, "pale-band")]
+    expect shades[0].size + shades[1].size == codes[0].0
+    for i in 0..codes[0].0 { expect shades[i % 2][i / 2] == (edges[i], edges[i + 1]) }
+
+    if dotted.is_empty() {
+      expect image == plain
+    } else {
+      expect labels(image, "caption") == labels(plain, "caption") + [subzone_caption]
+    }
+
+    expect side_marks(image, "age") == side_marks(plain, "age")
+    expect (plots(image), summary_bands(image)) == (plots(plain), summary_bands(plain))
+    expect_same_tree(image, plain)
+  })
+}
+
+// The labels before the tree can be wider or narrower, so it's measured from its first tip.
+fn expect_same_tree(image: Str, other: Str) {
+  points = shapes(image, "branch").flat_map(branch => branch)
+  others = shapes(other, "branch").flat_map(branch => branch)
+  expect points.map(point => point.y) == others.map(point => point.y)
+  for i, point in points {
+    expect is_drawn_as(point.x - points[0].x, others[i].x - others[0].x, point.x)
+  }
 }

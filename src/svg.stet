@@ -53,6 +53,15 @@ pub fn filled(color: Color, shape: Html) -> Html {
   "<g class='{color.name}' fill='currentColor'>\n{shape}</g>\n"
 }
 
+// Draws a line as round dots. As with `filled`, the line's class isn't in style.html.
+pub fn dotted(ink: Str, diameter: F64, line: Html) -> Html {
+  """
+    <g stroke='{ink}' stroke-width='{number(diameter)}' stroke-linecap='round' stroke-dasharray='0.1 3.9'>
+    {line}</g>
+
+    """
+}
+
 // These are much wider than the other letters of their case.
 const broad_characters = "ÆŒŴæœŵďΈΉΌΎΏΜΦΨΩπσφψωώЂЉЊЋЖМФШЩЪЫЮжмфшщъыюљњ©®¼½¾—…‰"
 

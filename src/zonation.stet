@@ -34,15 +34,23 @@ fn draw_bands(edit figure: Figure, left: F64, zones: [Zone], edges: [F64]) {
   }
 }
 
+// Lines are dashed between zones, and dotted between subzones. Halos show them on dark silhouettes.
 fn draw_lines(edit figure: Figure, left: F64, zones: [Zone], edges: [F64]) {
-  for zone in zones {
-    for piece in zone.pieces {
-      if piece.start == 0 { continue }
+  right = figure.right
+  for index, zone in zones {
+    if index > 0 {
+      figure.add(svg.horizontal("zone-halo", left, right, edges[zone.start()]))
+      figure.add(svg.horizontal("zone-line", left, right, edges[zone.start()]))
+    }
+
+    for piece in zone.pieces[1..] {
       y = edges[piece.start]
-      figure.add(svg.horizontal("zone-halo", left, figure.right, y))
-      figure.add(svg.horizontal("zone-line", left, figure.right, y))
+      figure.add(svg.dotted("white", 2.4, svg.horizontal("subzone-halo", left, right, y)))
+      figure.add(svg.dotted("#333", 1.2, svg.horizontal("subzone-line", left, right, y)))
     }
   }
+
+  if zones.any(zone => zone.pieces.size > 1) { figure.add_caption("Dotted lines divide subzones.") }
 }
 
 // Each merge stands at the total sum of squares after it. That only grows, so branches never double

@@ -48,6 +48,14 @@ def test_example():
     page = draw(*command, *f"--reject HM-8 {choice} --scale 0.6 --height 400".split()).getroot()
     assert int(page.get("width")) <= 1123 and int(page.get("height")) <= 794
 
+    # Its subzones' lines get round dots from the group around them, and no style overrides that.
+    image = draw(*command, "--reject", "HM-8", "--zones", "7", "--subzones")
+    groups = image.findall(".//*[@class='subzone-line']/..")
+    assert [(group.get("stroke-dasharray"), group.get("stroke-linecap")) for group in groups] == [
+        ("0.1 3.9", "round")
+    ] * 2
+    assert "subzone" not in image.find("{*}style").text
+
 
 def test_large_core():
     """The vegetation changes every 2,000 samples, and the zones have to find those changes."""
@@ -74,6 +82,13 @@ def test_large_core():
     header, *rows = (row.split(",")[3:] for row in run(*choice, "--make", "curves").splitlines())
     assert header == ["Total Trees", "Taxon 7", "Other Trees (299 taxa)"]
     assert [row[0] for row in rows] == ["100"] * samples
+
+    # With a piece for every sample, each has its own code, and the diagram agrees with the table.
+    finest = [*choice, "--zones", str(samples), "--subzones", "--height", "1000000"]
+    rows = [row.split(",") for row in run(*finest, "--make", "zones").splitlines()[1:]]
+    assert len({row[0] for row in rows}) == samples
+    labels = sorted(find(draw(*finest), "zone"), key=lambda label: float(label.get("y")))
+    assert [label.text for label in labels] == [f"{row[0]} · {row[6]}" for row in rows]
 
 
 test_example()
