@@ -80,11 +80,42 @@ pub fn cut(tree: Tree, piece_count: Int) -> List<Piece> {
   pieces
 }
 
+// Whether the zones' spans divide the core, and each zone's pieces follow one another.
+spec fn are_unbroken(zones: [Zone], sample_count: Int) -> Bool {
+  divides_core(zones.map(zone => Piece { start: zone.start(), end: zone.end() }), sample_count)
+    and every zone in zones {
+      every i in 1..zone.pieces.size { zone.pieces[i - 1].end == zone.pieces[i].start }
+    }
+}
+
 // Makes a zone of each piece, or with subzones, of each run of pieces that share a name. A name
 // that comes back after another starts a new zone, since a zone has to be unbroken.
 pub fn gather(percentages: Percentages, pieces: [Piece], allows_subzones: Bool) -> List<Zone> {
+  // No piece is lost, changed or moved, and each has its zone's name.
+  claim result.flat_map(zone => zone.pieces) == pieces
+  claim every zone in result {
+    every piece in zone.pieces { piece.name(percentages) == zone.name }
+  }
+
+  claim if allows_subzones {
+    every i in 1..result.size { result[i - 1].name != result[i].name }
+  } else {
+    every zone in result { zone.pieces.size == 1 }
+  }
+
+  // Whatever the names are, no zone has a gap, or reaches across another.
+  claim if pieces.last() is some(last) and divides_core(pieces, last.end) {
+    are_unbroken(result, last.end)
+  }
+
   var zones = List<Zone>()
-  for piece in pieces {
+  for done, piece in pieces {
+    invariant zones.flat_map(zone => zone.pieces) == pieces[..done]
+    invariant zones.is_empty() == (done == 0)
+    invariant if done > 0 and divides_core(pieces, pieces[pieces.size - 1].end) {
+      are_unbroken(zones, pieces[done - 1].end)
+    }
+
     name = piece.name(percentages)
     if allows_subzones and zones.last()?.name == name {
       zones[zones.size - 1].pieces.push(piece)
