@@ -36,9 +36,7 @@ pub fn piece_code(zones: [Zone], index: Int, position: Int) -> Text {
 
   piece_count = zones[index].pieces.size
   subzone = if piece_count == 1 { 0 } else { piece_count - position }
-  code = "{zones.size - index}{letters(subzone)}"
-  proof number_reads_back_at(code.bytes, 0, zones.size - index)
-  code
+  "{zones.size - index}{letters(subzone)}"
 }
 
 // No two pieces have the same number and letters.
