@@ -33,6 +33,27 @@ vary, so give `--zones` for such a core.
 
 `--help` lists the options for size, scale and magnification.
 
+## Subzones
+The core is cut into pieces, and each is normally a zone. With `--subzones`, neighboring pieces that
+have the same name are the subzones of one zone. `--zones N` still counts the pieces:
+
+    $ tmp/pollen example/counts.csv -s Trees -s Shrubs -s Herbs --zones 6 --subzones --make zones
+    zone,top depth,bottom depth,top age,bottom age,samples,leading taxa
+    5,0,136,,,18,Poaceae–Quercus
+    4b,144,240,,,13,Alnus glutinosa–Quercus
+    4a,248,312,,,9,Alnus glutinosa–Quercus
+    3,320,368,,,7,Corylus avellana–Pinus
+    2,376,408,,,5,Corylus avellana–Betula
+    1,416,528,,,15,Betula–Poaceae
+
+Numbers and letters both run from the bottom, and after `z` come `aa`, `ab` and so on. A zone of one
+piece has no letter. `Pinus–Betula`, `Betula–Pinus` and `Pinus` are three different names. A name that
+comes back after another starts a new zone, since a zone is always an unbroken run of depths.
+
+On the diagram, each piece keeps its own label, where there's room. Lines are dotted between subzones,
+as a caption says, and dashed between zones. The shading changes only from zone to zone. The option
+moves no line, and changes no name, percentage or age, nor the tree's shape or the other two tables.
+
 ## Fitting a page
 The diagram above is 2,049 pixels wide. Don't delete rows to narrow it, since that changes the
 percentages and the zones. Choose what's drawn instead, which changes neither. This one is 1,071 by 745
@@ -112,8 +133,14 @@ without its `--reject`.
   the lowest, judged by the chosen groups' plants alone. The cost is the formula in src/coniss.stet,
   with its floating-point rounding. That this is the rise in the sum of squares is only tested, and so
   is that costs which are equal on paper tie.
-- **The zones** are the clusters that are left when the tree's last merges are undone. They're
+- **The pieces** are the clusters that are left when the tree's last merges are undone. They're
   unbroken runs of samples, there are as many as were asked for, and each sample is in exactly one.
+- **The zones** hold just those pieces, unchanged and in order, and are unbroken too. Without
+  `--subzones`, each has one piece. With it, two neighbors are in one zone exactly when they have the
+  same name. Working out a piece's name is only tested.
+- **Numbers and letters.** Those worked out for a piece count its zone, and its place in that zone, from
+  the bottom with none skipped. A zone of one piece has no letter, and no two pieces get the same number
+  and letter. That the diagram and the table show them on the right pieces is only tested.
 - **Which taxa get curves** follows the three rules above. Exactly the choices with an unknown name, or
   with one that's both shown and hidden, are found to be wrong. That the run then stops is only tested.
 - **The curves.** A taxon that gets a curve has exactly one, in its own group, under its own name and
@@ -140,11 +167,13 @@ without its `--reject`.
 ## What's only tested
 Besides what's named above:
 - That the command hands your options, and each step's result, to the next step.
-- The broken-stick choice of how many zones, which is compared with a plain version on generated
+- The broken-stick choice of how many pieces, which is compared with a plain version on generated
   cores, and the zones' names.
 - That choosing what's drawn leaves the other tables, the ages, the zones, the tree and the colors alone.
   That's tried on generated cores and choices, where the silhouettes, the bands and the curves table
   are also compared with a plain version.
+- That `--subzones` leaves the drawn lines where they were, and the ages, the silhouettes and the tree
+  alone, which is tried on generated cores. The other two tables are tried on an example.
 - The messages for mistakes, the exit codes and the CSV tables.
 - All of the drawing. Tests measure the finished SVG: the widths and the depth, percent and age ticks
   on generated cores, scales, heights and dates, and the names, group bars, key, captions, zones, tree
