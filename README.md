@@ -118,63 +118,63 @@ without its `--reject`.
 | 3 | Dates run backward. The output is made without ages |
 
 ## What's proved
+Each step below is proved by itself. That the command hands your options and each step's result to the
+next, and that the diagram and the tables show those results, is only tested.
+
 - **Reading.** If a file is accepted, every count, depth and age is the number in its cell, and stays
   with its own plant or label. No count in it is doubtful, and nor is a depth between semicolons.
-  Telling which numbers are doubtful, finding a file's separator, splitting it into cells and
+  Telling which numbers are doubtful, finding a file's separator, splitting it into rows and cells and
   accepting a sound file are only tested.
 - **The base count.** The groups that you name are chosen, and no others. An unknown name is
   refused. A sample's base count is the total of the chosen groups, whatever the other groups hold.
-  Each percentage is its count over that base, rounded down to four places. That names match
-  whatever their case and spacing is only tested.
+  Each percentage is its count over that base, rounded down to four places.
 - **Groups left out.** Exactly the groups outside the base count are found, each with its number of
   taxa. They're reported before any reversed dates or output, and there's no report if there are none.
-  The line's wording and order, and that it reaches standard error, are only tested.
-- **The tree.** Each merge joins the shallowest pair of neighbors whose cost is within a billionth of
-  the lowest, judged by the chosen groups' plants alone. The cost is the formula in src/coniss.stet,
-  with its floating-point rounding. That this is the rise in the sum of squares is only tested, and so
-  is that costs which are equal on paper tie.
-- **The pieces** are the clusters that are left when the tree's last merges are undone. They're
-  unbroken runs of samples, there are as many as were asked for, and each sample is in exactly one.
+- **The tree.** Each merge joins the most similar neighbors, judged by the chosen groups' plants alone.
+  That's the pair with the lowest cost, by the formula in src/coniss.stet. Costs within a billionth of
+  the lowest tie with it, and the shallowest such pair goes first. That the formula gives CONISS's rise
+  in the sum of squares is only tested, and so is that costs which are equal on paper tie.
+- **The pieces** are what's left when the tree's last merges are undone. They're unbroken runs of
+  samples, there are as many as were asked for, and each sample is in exactly one.
 - **The zones** hold just those pieces, unchanged and in order, and are unbroken too. Without
   `--subzones`, each has one piece. With it, two neighbors are in one zone exactly when they have the
-  same name. Working out a piece's name is only tested.
-- **Numbers and letters.** Those worked out for a piece count its zone, and its place in that zone, from
-  the bottom with none skipped. A zone of one piece has no letter, and no two pieces get the same number
-  and letter. That the diagram and the table show them on the right pieces is only tested.
-- **Which taxa get curves** follows the three rules above. Exactly the choices with an unknown name, or
-  with one that's both shown and hidden, are found to be wrong. That the run then stops is only tested.
+  same name. That a piece is named for its two most abundant taxa is only tested.
+- **Numbers and letters.** Zones are numbered, and their subzones lettered, from the bottom with none
+  skipped. A zone of one piece has no letter, and no two pieces get the same number and letter.
+- **Which taxa get curves** follows the three rules under "Fitting a page". A name in those options is
+  found to be wrong exactly when it's unknown, or both shown and hidden. That the run then stops is only
+  tested.
 - **The curves.** A taxon that gets a curve has exactly one, in its own group, under its own name and
-  with its own percentages. A group has a pool exactly when it's in the base count and its other taxa
-  have grains, and the pool holds just those taxa. So every grain of the base count is in exactly one
-  curve. The order within a group, and a pool's heading, are only tested.
-- **The panels.** Each curve has exactly one. Its percentage is its taxa's total count over the base
-  count, rounded down to four places, and the width worked out for its silhouette is that times the one
-  scale. It has an outline exactly when it rises above 0% and stays below the `--rare` limit. That's its
-  silhouette times the magnification, and neither is wider than its panel. The proof stops at those
-  widths, before they're drawn.
-- **The summary.** Every grain of the base count is in exactly one of that count's groups. When those
-  are stacked, each edge is at the percentage of all the grains to its left times the scale, and the last
-  is at exactly 100%. That they're the groups drawn, between those edges and at the silhouettes' scale,
-  is only tested.
+  with its own percentages. A group has a pool exactly when it's in the base count and its taxa without
+  curves have grains, and the pool holds just those taxa. So every grain of the base count is in exactly
+  one curve. The order within a group, and a pool's heading, are only tested.
+- **The widths.** Each curve has one panel. Its percentage is its taxa's total count over the base
+  count, rounded down to four places, and every silhouette has the same width per percent. A curve has
+  an outline exactly when it rises above 0% and stays below the `--rare` limit. The outline is
+  `--magnify` times as wide as the silhouette, and neither is wider than the panel.
+- **The summary.** Every grain of the base count is in exactly one chosen group. When those groups are
+  stacked as bands, each band ends at the percentage of its own grains and all those to its left, and
+  the last ends at exactly 100%.
 - **Reversed dates.** Among the dates that you haven't rejected, every one that's younger than a date
   above it or older than one below is in a flagged pair, and every such pair really runs backward.
-  Then there's no age model to take ages from, and each pair is reported before any output is printed
-  or saved. The report's wording, and that it reaches standard error, are only tested.
-- **Ages.** A sample has an age exactly when it's within the dated depths. That's within half a year
-  of the straight line between the dates on either side, and never younger than a date above it or
-  older than one below. The age axis's ticks are placed by other code, which is only tested.
+  Those dates then give no ages, and each pair is reported before any output is printed or saved.
+- **Ages** come from the dates that you haven't rejected. If those are in order, a sample has an age
+  exactly when it's within their depths. The age is within half a year of the straight line between the
+  dates on either side, and never younger than a date above it or older than one below. The age axis's
+  ticks are placed by other code, which is only tested.
 
 ## What's only tested
 Besides what's named above:
-- That the command hands your options, and each step's result, to the next step.
+- That the names of taxa and groups match whatever their case and spacing.
 - The broken-stick choice of how many pieces, which is compared with a plain version on generated
-  cores, and the zones' names.
+  cores.
 - That choosing what's drawn leaves the other tables, the ages, the zones, the tree and the colors alone.
   That's tried on generated cores and choices, where the silhouettes, the bands and the curves table
   are also compared with a plain version.
 - That `--subzones` leaves the drawn lines where they were, and the ages, the silhouettes and the tree
   alone, which is tried on generated cores. The other two tables are tried on an example.
-- The messages for mistakes, the exit codes and the CSV tables.
+- The wording of every message, the order of the groups left out, and that messages reach standard error.
+- The exit codes and the CSV tables, which round percentages to two places.
 - All of the drawing. Tests measure the finished SVG: the widths and the depth, percent and age ticks
   on generated cores, scales, heights and dates, and the names, group bars, key, captions, zones, tree
   and date markers on examples. Room for text is estimated, and checked against one font's Latin, Greek
