@@ -70,3 +70,58 @@ I saw each of these. None is a clear breach of a rule, and README.md or NOTES.md
    and the exit code is 0. The only warning is an odd group named as outside the base count.
 8. **Should a file with no final line end get a warning?** One that's cut short just after its last
    comma is accepted, and the lost count is read as zero.
+
+## 2027-01-08, at db0feba
+A second look at the same code, where the review above didn't look. I found no new bug. Its two bugs
+are still open.
+
+### What I tried
+- 1,500 random cores against a model of my own, with `--show`, `--hide`, `--hide-group`, `--rare`,
+  `--magnify` and reversed or rejected dates. The curves table, the outlines, the tree's branches and
+  axis, the automatic number of zones, the flagged dates and their markers all agreed.
+- 400 of those diagrams, measured in Chromium, with long, capital, Cyrillic and Chinese names. No text
+  overlapped other text, and nothing was cut off.
+- 120 kills during a save, three runs saving to one file, and a save that hit a size limit. The file
+  was always whole, old or new. A kill, even by Ctrl-C, leaves a hidden `.saving~` file beside it.
+- Input from pipes, closed and full output streams, and malformed options.
+- 40,000 samples, 52,800 dates, 20,000 groups outside the base count, and 20,000 reversed dates with a
+  slow reader. No warning was lost or came after the output, and no run took much over 2 seconds.
+- 3,000 dates files with other separators, quotes and line breaks in their notes. All were accepted.
+
+Whoever fixes bug 2 above should try a counts file with a tab after every comma too, such as
+`taxon,⇥group,⇥0,⇥10` and `Pinus,⇥Trees,⇥1,⇥2` (⇥ is a tab). It's refused with `expected the columns
+taxon and group`. It's accepted with spaces for the tabs, or with tabs before the numbers alone.
+
+### For the owner to decide
+I saw each of these, and the likeliest to hurt are first. "The example" is run with
+`-s Trees -s Shrubs -s Herbs`. The first five exit with 0, and give no warning of the trouble.
+1. **Should a sample with very few grains be flagged?** NOTES.md refuses only one with less than one
+   grain. In the example, leave just one Pinus and one Tilia at 200 cm, as for a barren layer. Both spike
+   to 50%, that sample becomes a zone named `Pinus–Tilia`, and four zones become six. Neither the diagram
+   nor the zones table shows a base count.
+2. **Should ditto marks be able to swallow a date?** This is like question 7 above, but leaves no sign,
+   and refusing line breaks in names wouldn't catch it. Give these dates to the example:
+
+       label,depth,age,material
+       A,0,100,wood
+       B,200,6000,"
+       C,300,5000,"
+       D,528,14000,seed
+
+   That's valid CSV in which C is a part of B's ignored note. So C vanishes, its reversal isn't flagged,
+   and an age axis is drawn that puts 304 cm at 8537. With `wood` for both marks, the run exits with 3.
+3. **Should a date that gives ages always be shown?** NOTES.md gives no marker to one beyond the
+   samples. Mistype HM-7's depth as `5280` for `528` in the example, with `--reject HM-8`. The bottom age
+   falls from 14400 to 12085, and HM-7 is named nowhere in the diagram or on standard error.
+4. **Should a depth that's out of order be mentioned?** NOTES.md allows any order. Mistype `64` as `640`
+   in the example's header. That young sample moves to the bottom of the core and joins zone 1, which
+   then runs from 416 to 640 cm. Every other depth in the header is in order.
+5. **Should a gap in the core be drawn as a gap?** Take the samples from 144 to 408 cm out of the
+   example. Every silhouette runs solid across the 280 cm with no samples, so Betula seems to change
+   steadily there. Only the tips of the tree show where the samples are.
+6. **Should these harmless files be accepted?** Each is refused with exit code 1 and the right line:
+   - Counts with empty columns after the last depth, as a spreadsheet may save them. The message is
+     `"" isn't a depth`.
+   - Dates in which a row leaves off an ignored column, such as `Top,0,-70` under `label,depth,age,note`.
+   - A whole age that's written `9000.0`, though `1.50` passes for a `--scale` of one decimal place.
+   - A tabbed file with quotes inside a name, such as `Pinus "haploxylon"`.
