@@ -1041,3 +1041,23 @@ fn expect_same_tree(image: Str, other: Str) {
     expect is_drawn_as(point.x - points[0].x, others[i].x - others[0].x, point.x)
   }
 }
+
+const open_quote = "a quote isn't closed on its line, and a cell can't hold a line break"
+
+test "ditto marks don't swallow a date" with scenarios {
+  text = "taxon,group,0,304\nPinus,Trees,90,10\nBetula,Trees,10,90\n"
+  with_pond(() => {
+    write_file(
+      "d.csv",
+      "label,depth,age,material\nA,0,100,wood\nB,200,6000,\"\nC,300,5000,\"\nD,528,14000,seed\n",
+    )
+    expect run_core(text, "-d d.csv --make percentages") == refusal(1, "d.csv:3: {open_quote}")
+  })
+}
+
+test "ditto marks don't give one taxon another's counts" with scenarios {
+  text = "taxon,group,0,10\nPinus,Trees,10,20\nBetula,\",30,40\nAlnus,\",50,60\n"
+  with_pond(() => {
+    expect run_core(text, "--make percentages") == refusal(1, "c.csv:3: {open_quote}")
+  })
+}
