@@ -35,3 +35,53 @@ test "a number is doubtful exactly when it's how 1,000 to 999,999 is written wit
       and 1000 <= number <= 999_999
       and number.with_commas().replace(",", ".") == unsigned)
 }
+
+table Note    | typed: Str   | meaning: Str {
+  blank       | ""           | ""
+  plain       | "wood"       | "wood"
+  quoted      | `"a, b; c"`  | "a, b; c"
+  inner_quote | `"5"" twig"` | `5" twig`
+  ditto       | `"`          | ""
+  opening     | `"wet`       | ""
+  after_inner | `"5""`       | ""
+}
+
+fn Note.is_open(self) -> Bool { self is :ditto | :opening | :after_inner }
+
+type NoteLines = List<[Note; 2]> where it.size <= 8
+
+test "each line is its own row, or the file is refused where a quote is first left open" (
+  lines: NoteLines,
+) {
+  separator = each(",", ";", "\t", "|")
+  ending = each("\n", "\r\n")
+  var text = "a{separator}b{ending}", rows = List<Row>(), open_lines = List<Int>()
+  for i, [first, second] in lines {
+    text.add("{first.typed}{separator}{if first.is_open() { "" } else { second.typed }}{ending}")
+    if first.is_open() or second.is_open() {
+      open_lines.push(i + 2)
+    } else if first != :blank or second != :blank {
+      rows.push(Row { line: i + 2, cells: [first.meaning, second.meaning] })
+    }
+  }
+
+  if open_lines.is_empty() {
+    expect parse(text).rows == rows
+  } else {
+    expect parse(text) fails Mistake { line, message }
+      and line == open_lines[0]
+      and message.contains("line break")
+  }
+}
+
+test "a line break is refused in any cell, even where trimming would hide it" {
+  separator = each(",", ";", "\t", "|")
+  at = each(0..9)
+  var cells: List<Text> = ["a", "b", "note", "1", "2", "3", "", "", ""]
+  line_break = each("\n", "\r\n", "\r")
+  cells[at] = each(`"_*"`, `"*_"`, `"*_*"`).replace("_", line_break).replace("*", cells[at])
+  text = cells.chunks(3).map(row => row.join(separator)).join("\n")
+  expect parse(text) fails Mistake { line, message }
+    and line == at / 3 + 1
+    and message.contains("line break")
+}
