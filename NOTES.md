@@ -23,6 +23,7 @@
 12. `--subzones` never moves a line, and never changes a name, a percentage, an age or the tree.
 13. All the subzones of a zone have the same name.
 14. No two pieces have the same number and letter, and the diagram and the table agree on them.
+15. No line of an accepted file is ever read as a part of another row.
 
 ## Other rules
 - Depths and dates may come in any order. A core needs two depths, and a dates file needs two dates
@@ -36,6 +37,8 @@
 - A sample with less than one grain in the chosen groups is refused, and not skipped.
 - A file that isn't UTF-8 counts as one that can't be read. If an option that takes one value is
   repeated, the last is used.
+- A line break is an LF or a CR. Unicode's other separators end no row, and count as white space. A quote
+  that's never closed gets the same message as one that's closed on a later line.
 - Counts have at most 2 decimal places and depths 3. No count, depth or age is beyond a billion.
 - A doubtful depth between semicolons is refused even in a date that's rejected. A file may also have
   bars (`|`) between its cells, and is then read like one with commas.

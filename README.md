@@ -85,6 +85,9 @@ it, which shows the whole group, whatever is hidden.
 ## The files
 Both are UTF-8, with commas, semicolons or tabs between cells, and a point in decimals.
 
+Each row is one line. A file is refused if any cell holds a line break, even a properly quoted cell in a
+column that's ignored. So write a word out in place of a ditto mark (`"`), which opens a quote.
+
 The **counts** have a row for each plant type, and a column for each depth in cm. A blank is zero,
 and a broken grain may count as a fraction.
 

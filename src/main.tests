@@ -121,9 +121,9 @@ test "the groups that are left out stay on one line, however long or odd their n
     with scenarios {
   long_name = "Algae".repeat(1000)
   with_pond(() => {
-    write_file("c.csv", "taxon,group,1,2\na,In,1,1\nb,{long_name},1,1\nc,\"Wet\nherbs\",1,1")
+    write_file("c.csv", "taxon,group,1,2\na,In,1,1\nb,{long_name},1,1\nc,\"Wet\u{b}herbs\",1,1")
     expect run_command("c.csv -s In --make zones").stderr
-      == "pollen: outside the base count: \"{long_name}\" (1 taxon), \"Wet\\x0aherbs\" (1 taxon)\n"
+      == "pollen: outside the base count: \"{long_name}\" (1 taxon), \"Wet\\x0bherbs\" (1 taxon)\n"
   })
 }
 

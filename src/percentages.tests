@@ -55,9 +55,9 @@ test "a group is chosen however its rows spell it, and never by part of its name
   expect percentages.spectra.map(spectrum => spectrum.base) == [3, 4]
 }
 
-// All of Unicode's white space.
+// All of Unicode's white space but LF and CR, which no cell may hold.
 const spaces: List<Char> = (
-  " \t\n\u{b}\u{c}\r\u{85}\u{a0}\u{1680}\u{2028}\u{2029}\u{202f}\u{205f}\u{3000}"
+  " \t\u{b}\u{c}\u{85}\u{a0}\u{1680}\u{2028}\u{2029}\u{202f}\u{205f}\u{3000}"
     + "\u{2000}\u{2001}\u{2002}\u{2003}\u{2004}\u{2005}\u{2006}\u{2007}\u{2008}\u{2009}\u{200a}"
 ).char_list()
 

@@ -37,6 +37,22 @@ fn separator_of(text: Str) -> csv.Separator {
   csv.guess_separator(masked)
 }
 
+const open_quote = "a quote isn't closed on its line, and a cell can't hold a line break"
+
+// Each line is read by itself. Otherwise two ditto marks (") would quote all that's between them.
+fn parse_row(line: Int, text: Str, separator: csv.Separator) -> Row {
+  // The reader drops one byte-order mark, which mustn't be taken from the first cell.
+  found = csv.rows("\u{feff}{text}", separator) catch e {
+    if e.kind is :unclosed_quote { fail Mistake { line, message: open_quote } }
+    fail Mistake { line, message: "{e.kind.message()}" }
+  }
+
+  // The reader lets a lone CR pass between quotes.
+  if text.has('\r') { fail Mistake { line, message: open_quote } }
+  cells = found.first() else return Row { line, cells: [] }
+  Row { line, cells: cells.map(cell => copy unicode.trim(cell)) }
+}
+
 // Cells are trimmed, and rows with nothing in them are left out.
 pub fn parse(text: Str) -> Sheet {
   claim if succeeds {
@@ -44,12 +60,10 @@ pub fn parse(text: Str) -> Sheet {
   }
 
   separator = separator_of(text)
-  var reader = csv.reader(text, separator), rows = List<Row>()
-  loop {
-    has_row = reader.next() catch e { fail Mistake { line: e.line, message: "{e.kind.message()}" } }
-    if not has_row { break }
-    cells: List<Text> = reader.row.map(cell => copy unicode.trim(cell))
-    if cells.any(cell => not cell.is_empty()) { rows.push(Row { line: reader.line, cells }) }
+  var rows = List<Row>()
+  for i, line in text.lines() {
+    row = parse_row(i + 1, line, separator)
+    if row.cells.any(cell => not cell.is_empty()) { rows.push(row) }
   }
 
   if rows.is_empty() { fail Mistake { message: "the file is empty" } }

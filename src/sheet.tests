@@ -9,18 +9,27 @@ expect parse("\n") fails Mistake { line: none, message: "the file is empty" }
 expect parse("a,b\n1,2\n3") fails Mistake { line: 3, message: "expected 2 cells, but found 1" }
 expect parse("a,b\n1,\"2") fails Mistake { line: 2, .. }
 
-test "tabs and line breaks inside quotes aren't taken for cells and rows" {
-  name = "dry\t\n\t\n\t\n\therbs"
+test "tabs inside quotes aren't taken for cells, and don't hide a line break" {
+  name = "dry\t\t\t\therbs"
   expect parse("taxon,group\nRumex,\"{name}\"").rows[0].cells == ["Rumex", name]
+  expect parse("taxon,group\nRumex,\"dry\t\n\t\n\t\n\therbs\"") fails Mistake { line: 2, message }
+    and message == open_quote
 }
 
 const awkward: List<Text> = [",", ";", "\t", "|", "\n", "\"", ",\n", ";\n", "\t\n"]
 
-test "whatever a quoted cell holds, it's read back as one cell" (choices: List<u8>) {
+test "whatever a quoted cell holds but a line break, it's read back as one cell" (
+  choices: List<u8>,
+) {
   separator = each(",", ";", "\t")
-  cell = "<{choices.map(choice => awkward[Int(choice) % awkward.size]).join("")}>"
-  sheet = parse("a{separator}b\n1{separator}\"{cell.replace("\"", "\"\"")}\"")
-  expect sheet.rows.map(row => row.cells) == [["1", cell]]
+  drawn = "<{choices.map(choice => awkward[Int(choice) % awkward.size]).join("")}>"
+  cell = drawn.replace("\n", each("\n", ""))
+  text = "a{separator}b\n1{separator}\"{cell.replace("\"", "\"\"")}\""
+  if cell.has('\n') {
+    expect parse(text) fails Mistake { line: 2, message } and message == open_quote
+  } else {
+    expect parse(text).rows.map(row => row.cells) == [["1", cell]]
+  }
 }
 
 test "a number is doubtful exactly when it's how 1,000 to 999,999 is written with a point" {
