@@ -1061,3 +1061,19 @@ test "ditto marks don't give one taxon another's counts" with scenarios {
     expect run_core(text, "--make percentages") == refusal(1, "c.csv:3: {open_quote}")
   })
 }
+
+test "commas in an ignored column, or a tab after every comma, don't hide the separator"
+    with scenarios {
+  text = "taxon,group,0,10\nPinus,Trees,90,10\nBetula,Trees,10,90\n".replace(",", each(",", ",\t"))
+  dated = """
+    label;depth;age;lab, material, method, error, year
+    A;0;100;Poz, wood, AMS, 30, 2019
+    B;10;900;Poz, seed, AMS, 40, 2020
+
+    """.replace(";", each(";", "\t", "|"))
+  expected = "depth,age,base count,Pinus,Betula\n0,100,100,90,10\n10,900,100,10,90\n"
+  with_pond(() => {
+    write_file("d.csv", dated)
+    expect run_core(text, "-d d.csv --make percentages") == CommandResult { stdout: expected }
+  })
+}
