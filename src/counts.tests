@@ -11,7 +11,7 @@ data Column { depth: Depth, pine: Count, grass: Count }
 test "any sound file is read back exactly, and is refused only for its depths" (
   columns: List<Column>,
 ) {
-  separator = each(",", ";", "\t")
+  separator = each(",", ";", "\t", "|", ",\t", ";\t", "|\t\t")
   fourth_place = each("", "0")
   text = """
     taxon|group{columns.map(column => "|{column.depth}{fourth_place}").join("")}
@@ -19,7 +19,7 @@ test "any sound file is read back exactly, and is refused only for its depths" (
     Poaceae|Herbs{columns.map(column => "|{column.grass}").join("")}
     """.replace("|", separator)
 
-  has_doubtful_depth = separator == ";"
+  has_doubtful_depth = separator.starts_with(";")
     and fourth_place.is_empty()
     and columns.any(column => 1 <= column.depth < 1000 or -1000 < column.depth <= -1)
   if has_doubtful_depth {

@@ -81,3 +81,38 @@ test "deeper is never younger" (a: Depth, b: Depth) {
     and model.age_at(max(a, b)) is some(lower)
     and upper <= lower
 }
+
+table Mark  | typed: Str {
+  comma     | ","
+  semicolon | ";"
+  tab       | "\t"
+  bar       | "|"
+}
+
+test "the header's first columns decide the separator, whatever the other cells hold" (
+  notes: [List<Mark>; 3],
+  is_quoted: Bool,
+  starts_blank: Bool,
+) {
+  separator = each(Mark.all)
+  padding = if is_quoted or separator == :tab { "" } else { each("", " ", "\t") }
+  (quote, gap) = (if is_quoted { "\"" } else { "" }, "{separator.typed}{padding}")
+  var text = if starts_blank { "\n{gap}{gap}\n" } else { "" }
+  for i, row in ["Label DEPTH age", "a 0 7", "b 1.050 9"] {
+    for cell in row.words() { text.add("{quote}{cell}{quote}{gap}") }
+    for mark in notes[i].filter(mark => mark != separator) { text.add("depth{mark.typed}") }
+    text.add("\n")
+  }
+
+  if separator == :semicolon {
+    expect parse(text) fails Mistake { message, .. } and message.starts_with(`"1.050" is doubtful`)
+  }
+
+  expect parse(if separator == :semicolon { text.replace("1.050", "1.05") } else { text })
+    == [Date { label: "a", depth: 0, age: 7 }, Date { label: "b", depth: 1.05, age: 9 }]
+
+  // A header that really is wrong is named, and not a row that another separator would misread.
+  expect parse(text.replace("DEPTH", "dept")) fails Mistake { line, message }
+    and line == (if starts_blank { 3 } else { 1 })
+    and message == "expected the columns label, depth and age"
+}
