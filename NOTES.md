@@ -39,9 +39,9 @@
   repeated, the last is used.
 - A line break is an LF or a CR. Unicode's other separators end no row, and count as white space. A quote
   that's never closed gets the same message as one that's closed on a later line.
+- A header that lacks the required columns is reported before any row of the wrong length.
 - Counts have at most 2 decimal places and depths 3. No count, depth or age is beyond a billion.
-- A doubtful depth between semicolons is refused even in a date that's rejected. A file may also have
-  bars (`|`) between its cells, and is then read like one with commas.
+- A doubtful depth between semicolons is refused even in a date that's rejected.
 - Two dates at one depth are refused unless one is rejected. Equal ages at different depths are fine.
 - Columns after `age` in the dates file, such as errors, are ignored. A reversal of one year is flagged.
 - A flagged date is paired with the oldest date above it. If it's only too old, and no pair names

@@ -83,7 +83,9 @@ it, which shows the whole group, whatever is hidden.
 `--summary`, a column such as `Total Trees` for each band comes first.
 
 ## The files
-Both are UTF-8, with commas, semicolons or tabs between cells, and a point in decimals.
+Both are UTF-8, with commas, semicolons, tabs or bars (`|`) between cells, and a point in decimals. A
+file's separator is the one with which its header begins with the columns below, whatever its other
+cells hold.
 
 Each row is one line. A file is refused if any cell holds a line break, even a properly quoted cell in a
 column that's ignored. So write a word out in place of a ditto mark (`"`), which opens a quote.
@@ -106,8 +108,8 @@ after any sign, has one to three digits that don't start with 0, a point, and ex
 - A doubtful count is refused in any file. Write `1200` or `1.2`.
 - A doubtful depth is refused in a counts or dates file that has semicolons between its cells. For
   `1.125`, write `1125` or `1.1250`.
-- With commas or tabs, a doubtful depth stays a decimal, so `1.000` is read as 1 cm with no warning.
-  Save such files without thousands marks.
+- With commas, tabs or bars, a doubtful depth stays a decimal, so `1.000` is read as 1 cm. Save such files
+  without thousands marks.
 
 If a date is younger than one above it, both are named on standard error and in red on the diagram,
 and no ages are given. Leave the bad one out with `--reject LABEL`. To see this, run the example

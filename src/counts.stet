@@ -20,6 +20,11 @@ pub data Core { taxa: List<Taxon>, samples: List<Sample> }
     every sample in samples { sample.counts.size == taxa.size },
     every i in 1..samples.size { samples[i - 1].depth < samples[i].depth }
 
+const layout = sheet.Layout {
+  columns: ["taxon", "group"],
+  complaint: "expected the columns taxon and group, and then one for each depth",
+}
+
 const label_columns = 2  // The taxon and its group come before the depths.
 
 pub fn depth_text(depth: Centimeters) -> Text { depth.text().without_trailing_zeros() }
@@ -120,12 +125,12 @@ fn parse_sample(header: Row, rows: [Row], column: Int, separator: Separator) -> 
 
 pub fn parse(text: Str) -> Core {
   // Sorting parts no count from its taxon or its depth, and no row or column is skipped.
-  claim if succeeds and sheet.parse(text) returns source {
+  claim if succeeds and sheet.parse(text, layout) returns source {
     result.taxa.size == source.rows.size
       and every i, row in source.rows { is_taxon_of(result.taxa[i], row) }
   }
 
-  claim if succeeds and sheet.parse(text) returns source {
+  claim if succeeds and sheet.parse(text, layout) returns source {
     result.samples.size == source.header.cells.size - 2 and every sample in result.samples {
       any column in 2..source.header.cells.size {
         is_column(sample, source.header, source.rows, column, source.separator)
@@ -133,11 +138,7 @@ pub fn parse(text: Str) -> Core {
     }
   }
 
-  sheet.Sheet { header, rows, separator } = sheet.parse(text)
-  if not header.starts_with(["taxon", "group"]) {
-    fail header.mistake("expected the columns taxon and group, and then one for each depth")
-  }
-
+  sheet.Sheet { header, rows, separator } = sheet.parse(text, layout)
   if rows.is_empty() { fail Mistake { message: "there are no taxa" } }
   taxa = parse_taxa(rows)
 

@@ -161,10 +161,15 @@ fn parse_age(row: Row, cell: Str) -> Age {
   fail row.mistake("\"{cell}\" isn't an age: expected whole years, up to a billion")
 }
 
+const layout = sheet.Layout {
+  columns: ["label", "depth", "age"],
+  complaint: "expected the columns label, depth and age",
+}
+
 // Columns after the first three are ignored.
 pub fn parse(text: Str) -> List<Date> {
   // Each row gives one date, with exactly the numbers that are written there.
-  claim if succeeds and sheet.parse(text) returns source {
+  claim if succeeds and sheet.parse(text, layout) returns source {
     result.size == source.rows.size and every i, row in source.rows {
       row.cells.size >= 3
         and result[i].label == row.cells[0]
@@ -173,11 +178,7 @@ pub fn parse(text: Str) -> List<Date> {
     }
   }
 
-  sheet.Sheet { header, rows, separator } = sheet.parse(text)
-  if not header.starts_with(["label", "depth", "age"]) {
-    fail header.mistake("expected the columns label, depth and age")
-  }
-
+  sheet.Sheet { rows, separator, .. } = sheet.parse(text, layout)
   var dates = List<Date>(), labels = Set<Text>()
   for row in rows {
     label = row.cells[0]

@@ -9,11 +9,14 @@ pub data Row { line: Int, cells: List<Text> }
 
 pub data Sheet { header: Row, rows: List<Row>, separator: csv.Separator }
 
+// The columns that a file's header has to begin with, and the message for one that doesn't.
+pub data Layout { columns: List<Text>, complaint: Text }
+
 pub fn Row.mistake(self, message: Str) -> Mistake { Mistake { line: @line, message } }
 
-// Whether a header's first columns have these names, in any case.
-pub fn Row.starts_with(self, names: [Text]) -> Bool {
-  @cells.first_items(names.size).map(cell => cell.lower_ascii()) == names
+// Whether a header begins with the required columns, in any case.
+fn Layout.fits(self, header: [Text]) -> Bool {
+  header.first_items(@columns.size).map(cell => cell.lower_ascii()) == @columns
 }
 
 // Whether the point in a number may mark thousands, as in 1.200.
@@ -27,17 +30,36 @@ pub fn is_doubtful(cell: Str) -> Bool {
     and cell.bytes[point + 1..].all(byte => byte.is_digit())
 }
 
-// Quoted text is hidden from the guess, which could take the lines inside it for rows.
-fn separator_of(text: Str) -> csv.Separator {
-  var masked = ""
-  for i, piece in text.split('"').list() {
-    masked.add(if i % 2 == 0 { piece } else { "_" })
-  }
+const open_quote = "a quote isn't closed on its line, and a cell can't hold a line break"
+const separators: List<csv.Separator> = [',', ';', '\t', '|']
 
-  csv.guess_separator(masked)
+// A spreadsheet may save an empty row as separators and quotes.
+fn is_filler(char: Char) -> Bool {
+  char.is_space() or char == '"' or separators.any(separator => Char(separator) == char)
 }
 
-const open_quote = "a quote isn't closed on its line, and a cell can't hold a line break"
+// Ignores quotes, so that a mistake in a later cell can't hide the first columns. A tab between
+// quotes can then leave an empty cell, so those are dropped.
+fn rough_cells(line: Str, separator: csv.Separator) -> List<Text> {
+  unquoted = line.replace("\"", "")
+  cells: List<Text> = unquoted.split(separator).map(cell => copy unicode.trim(cell))
+  cells.filter(cell => not cell.is_empty())
+}
+
+// Finds the separator with which the header begins with the required columns.
+fn separator_of(lines: [Str], layout: Layout) -> csv.Separator {
+  at = lines.find_where(line => not line.chars.all(is_filler))
+    else fail Mistake { message: "the file is empty" }
+
+  // In a file whose lines end in CR, that's the mistake to report.
+  (header, _) = lines[at].cut('\r')
+  for separator in separators {
+    if layout.fits(rough_cells(header, separator)) { return separator }
+  }
+
+  has_open_quote = header.count("\"") % 2 == 1
+  fail Mistake { line: at + 1, message: if has_open_quote { open_quote } else { layout.complaint } }
+}
 
 // Each line is read by itself. Otherwise two ditto marks (") would quote all that's between them.
 fn parse_row(line: Int, text: Str, separator: csv.Separator) -> Row {
@@ -54,20 +76,21 @@ fn parse_row(line: Int, text: Str, separator: csv.Separator) -> Row {
 }
 
 // Cells are trimmed, and rows with nothing in them are left out.
-pub fn parse(text: Str) -> Sheet {
+pub fn parse(text: Str, layout: Layout) -> Sheet {
   claim if succeeds {
     every row in result.rows { row.cells.size == result.header.cells.size }
   }
 
-  separator = separator_of(text)
+  lines = text.lines()
+  separator = separator_of(lines, layout)
   var rows = List<Row>()
-  for i, line in text.lines() {
+  for i, line in lines {
     row = parse_row(i + 1, line, separator)
     if row.cells.any(cell => not cell.is_empty()) { rows.push(row) }
   }
 
-  if rows.is_empty() { fail Mistake { message: "the file is empty" } }
   header = rows.remove(0)
+  if not layout.fits(header.cells) { fail header.mistake(layout.complaint) }
   for row in rows {
     if row.cells.size != header.cells.size {
       fail row.mistake("expected {header.cells.size} cells, but found {row.cells.size}")

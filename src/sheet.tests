@@ -1,18 +1,34 @@
+const layout = Layout { columns: ["a", "b"], complaint: "expected the columns a and b" }
+
 test "commas, semicolons and tabs all separate cells" {
   separator = each(",", ";", "\t")
-  sheet = parse("\u{feff}a|b\r\n\r\n | \r\n 1 |\r\n".replace("|", separator))
+  sheet = parse("\u{feff}a|b\r\n\r\n | \r\n 1 |\r\n".replace("|", separator), layout)
   expect sheet.header == Row { line: 1, cells: ["a", "b"] }
   expect sheet.rows == [Row { line: 4, cells: ["1", ""] }]
 }
 
-expect parse("\n") fails Mistake { line: none, message: "the file is empty" }
-expect parse("a,b\n1,2\n3") fails Mistake { line: 3, message: "expected 2 cells, but found 1" }
-expect parse("a,b\n1,\"2") fails Mistake { line: 2, .. }
+expect parse("\n", layout) fails Mistake { line: none, message: "the file is empty" }
+
+expect parse("a,b\n1,2\n3", layout) fails Mistake {
+  line: 3,
+  message: "expected 2 cells, but found 1",
+}
+
+expect parse("a,b\n1,\"2", layout) fails Mistake { line: 2, .. }
+
+expect parse(";;\n\"\";\n", layout) fails Mistake { line: none, message: "the file is empty" }
+expect parse("a,b\r1,2", layout) fails Mistake { line: 1, message: "a CR isn't followed by an LF" }
+
+test "a header that only looks right without its quotes or its empty cells is refused" {
+  header = each(`"a,b",c`, ",a,b", "a,,b", ";;\na,b")
+  expect parse("{header}\n1,2", layout) fails Mistake { line: 1, message }
+    and message == layout.complaint
+}
 
 test "tabs inside quotes aren't taken for cells, and don't hide a line break" {
   name = "dry\t\t\t\therbs"
-  expect parse("taxon,group\nRumex,\"{name}\"").rows[0].cells == ["Rumex", name]
-  expect parse("taxon,group\nRumex,\"dry\t\n\t\n\t\n\therbs\"") fails Mistake { line: 2, message }
+  expect parse("a,b\nRumex,\"{name}\"", layout).rows[0].cells == ["Rumex", name]
+  expect parse("a,b\nRumex,\"dry\t\n\t\n\t\n\therbs\"", layout) fails Mistake { line: 2, message }
     and message == open_quote
 }
 
@@ -26,9 +42,9 @@ test "whatever a quoted cell holds but a line break, it's read back as one cell"
   cell = drawn.replace("\n", each("\n", ""))
   text = "a{separator}b\n1{separator}\"{cell.replace("\"", "\"\"")}\""
   if cell.has('\n') {
-    expect parse(text) fails Mistake { line: 2, message } and message == open_quote
+    expect parse(text, layout) fails Mistake { line: 2, message } and message == open_quote
   } else {
-    expect parse(text).rows.map(row => row.cells) == [["1", cell]]
+    expect parse(text, layout).rows.map(row => row.cells) == [["1", cell]]
   }
 }
 
@@ -75,9 +91,9 @@ test "each line is its own row, or the file is refused where a quote is first le
   }
 
   if open_lines.is_empty() {
-    expect parse(text).rows == rows
+    expect parse(text, layout).rows == rows
   } else {
-    expect parse(text) fails Mistake { line, message }
+    expect parse(text, layout) fails Mistake { line, message }
       and line == open_lines[0]
       and message.contains("line break")
   }
@@ -90,7 +106,7 @@ test "a line break is refused in any cell, even where trimming would hide it" {
   line_break = each("\n", "\r\n", "\r")
   cells[at] = each(`"_*"`, `"*_"`, `"*_*"`).replace("_", line_break).replace("*", cells[at])
   text = cells.chunks(3).map(row => row.join(separator)).join("\n")
-  expect parse(text) fails Mistake { line, message }
+  expect parse(text, layout) fails Mistake { line, message }
     and line == at / 3 + 1
     and message.contains("line break")
 }
