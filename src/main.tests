@@ -1077,3 +1077,28 @@ test "commas in an ignored column, or a tab after every comma, don't hide the se
     expect run_core(text, "-d d.csv --make percentages") == CommandResult { stdout: expected }
   })
 }
+
+fn thin_note(samples: Str) -> Text { "pollen: under 100 grains in the base count: {samples}\n" }
+
+test "samples under 100 grains are named from the top, and still used" with scenarios {
+  text = """
+    taxon,group,30,20,10,0
+    Pinus,Trees,99.5,60,1,150
+    Tilia,Trees,,40,1,50
+    Typha,Aquatics,199,5,300,
+    """
+  expected = """
+    depth,age,base count,Pinus,Tilia,Typha
+    0,,200,75,25,0
+    10,,2,50,50,15000
+    20,,100,60,40,5
+    30,,99.5,100,0,200
+
+    """
+  with_pond(() => {
+    expect run_core(text, "--make percentages") == CommandResult {
+      stdout: expected,
+      stderr: aquatics_note + thin_note("10 cm (2), 30 cm (99.5)"),
+    }
+  })
+}
