@@ -1102,3 +1102,62 @@ test "samples under 100 grains are named from the top, and still used" with scen
     }
   })
 }
+
+// Pairs of these add up to just under 100 grains, exactly 100 and just over.
+table Amount | hundredths: Int {
+  one        | 100
+  under_half | 4999
+  half       | 5000
+  over_half  | 5001
+  most       | 9850
+  plenty     | 30_000
+}
+
+data Layer { pine: Amount, grass: Amount, cattail: Amount }
+type Layers = List<Layer> where 2 <= it.size <= 8
+
+// What's made, and how the run ends.
+type Ending = printed | saved | reversed | bad_dates | bad_name | too_many_zones
+data Errand { make: Product, ending: Ending }
+
+// Expects just these notes before any reversed dates, or none of them if the run is refused.
+fn Errand.expect_notes(self, text: Str, notes: Str) {
+  (options, exit_code, stderr) = match @ending {
+    :printed => ("", 0, "{notes}")
+    :saved => ("-o out", 0, "{notes}")
+    :reversed => ("-d dates.csv", 3, "{notes}{reversal_warning}")
+    :bad_dates =>
+      ("-d dates.csv --reject Z", 1, "pollen: dates.csv: there's no date \"Z\" to reject\n")
+    :bad_name => ("--show Zea", 1, "pollen: c.csv: there's no taxon \"Zea\"\n")
+    :too_many_zones => {
+      sample_count = text.lines()[0].count(",") - 1
+      ("-z 99", 2, "pollen: can't make 99 zones from {sample_count} samples\n")
+    }
+  }
+
+  with_pond(() => {
+    ended = run_core(text, "-s Herbs --make {@make.name} {options}")
+    expect (Int(ended.exit_code), ended.stderr) == (exit_code, stderr)
+  })
+}
+
+test "exactly the samples under 100 grains are named, unless the run is refused" (
+  layers: Layers,
+  errand: Errand,
+) with scenarios {
+  var rows: List<Text> = ["taxon,group", "Pinus,Trees", "Poaceae,Herbs", "Typha,Aquatics"]
+  var thin = List<Text>()
+  for i, layer in reverse layers {
+    depth = 2.5 * F64(i) - 1.0
+    rows[0].add(",{depth}")
+    for row, amount in [layer.pine, layer.grass, layer.cattail] {
+      rows[row + 1].add(",{F64(amount.hundredths) / 100.0}")
+    }
+
+    base = F64(layer.pine.hundredths + layer.grass.hundredths) / 100.0
+    if base < 100.0 { thin.insert(0, "{depth} cm ({base})") }
+  }
+
+  notes = if thin.is_empty() { "" } else { thin_note(thin.join(", ")) }
+  errand.expect_notes(rows.join("\n"), aquatics_note + notes)
+}
