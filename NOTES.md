@@ -24,6 +24,7 @@
 13. All the subzones of a zone have the same name.
 14. No two pieces have the same number and letter, and the diagram and the table agree on them.
 15. No line of an accepted file is ever read as a part of another row.
+16. Before any output is made, we're told of every sample whose base count is under 100, and of no other.
 
 ## Other rules
 - Depths and dates may come in any order. A core needs two depths, and a dates file needs two dates
@@ -32,9 +33,8 @@
   are compared, in the file or from an option, case is ignored, and any run of white space (no-break
   spaces too) counts as one space. Neither holds for labels.
 - A name is shown as the file first spells it.
-- The line that names the groups outside the base count keeps the file's order, and comes before any
-  report of reversed dates. A refused run doesn't print it, but one whose save then fails has.
-- A sample with less than one grain in the chosen groups is refused, and not skipped.
+- The line that names the groups outside the base count keeps the file's order.
+- A refused run prints no warning, but one whose save then fails already has.
 - A file that isn't UTF-8 counts as one that can't be read. If an option that takes one value is
   repeated, the last is used.
 - A line break is an LF or a CR. Unicode's other separators end no row, and count as white space. A quote

@@ -11,10 +11,7 @@ the zones were cut from.
 Each `-s` names a group that enters the base count (the pollen sum). Other groups are drawn as
 percentages of that same base, and don't affect the zones. The example is made up.
 
-If any groups are left out, one line on standard error names them first. It doesn't change the output
-or the exit code. Check it for a mistyped group, which would change every percentage.
-
-    pollen: outside the base count: "Spores" (2 taxa), "Aquatics" (2 taxa)
+Read what's printed on standard error, which "Warnings" below explains.
 
 `--make percentages` and `--make zones` give the numbers as CSV instead:
 
@@ -32,6 +29,17 @@ you give `--zones N`. That test can split mere noise into zones when fewer than 
 vary, so give `--zones` for such a core.
 
 `--help` lists the options for size, scale and magnification.
+
+## Warnings
+Whatever is being made, these lines go to standard error where they apply. They come in this order, before
+any reversed dates or output. They don't change the output or the exit code, and a refused run prints none.
+
+    pollen: outside the base count: "Spores" (2 taxa), "Aquatics" (2 taxa)
+    pollen: under 100 grains in the base count: 10 cm (2), 30 cm (99.5)
+
+- **Groups left out.** Check them for a mistyped group, which would change every percentage.
+- **Thin samples** are all named, from the top, with their base counts. They're still used, and a few
+  grains can make a spike or a zone. A sample with less than one grain is refused.
 
 ## Subzones
 The core is cut into pieces, and each is normally a zone. With `--subzones`, neighboring pieces that

@@ -29,6 +29,8 @@ const label_columns = 2  // The taxon and its group come before the depths.
 
 pub fn depth_text(depth: Centimeters) -> Text { depth.text().without_trailing_zeros() }
 
+pub fn grains_text(grains: Grains) -> Text { grains.text().without_trailing_zeros() }
+
 pub fn taxa_text(count: Int) -> Text {
   if count == 1 { "1 taxon" } else { "{count} taxa" }
 }

@@ -4,12 +4,12 @@ import io
 import system
 import ./choice { Choice, Minimum }
 import ./clustering { Tree }
-import ./counts
+import ./counts { depth_text, grains_text }
 import ./curves
 import ./dates { Dating }
 import ./diagram { Height, Look }
 import ./panels { Magnification, PixelsPerPercent, RareLimit, Scale }
-import ./percentages { Percentages, choose_groups }
+import ./percentages { Percentages, ThinSample, choose_groups, thin_below }
 import ./sheet { Mistake }
 import ./tables
 import ./zones
@@ -109,6 +109,22 @@ fn note_outside_groups(percentages: Percentages) {
   if not groups.is_empty() { note(describe_outside(groups)) }
 }
 
+fn describe_thin(samples: [ThinSample]) -> Text {
+  entries = samples.map(sample => "{depth_text(sample.depth)} cm ({grains_text(sample.base)})")
+  "under {grains_text(thin_below)} grains in the base count: {entries.join(", ")}"
+}
+
+fn note_thin_samples(percentages: Percentages) {
+  claim if every spectrum in percentages.spectra { spectrum.base >= 100 } {
+    note never called
+  } else {
+    note(describe_thin(percentages.thin_samples())) called and note.calls.size == 1
+  }
+
+  samples = percentages.thin_samples()
+  if not samples.is_empty() { note(describe_thin(samples)) }
+}
+
 // Returns the exit code for a run that goes on to make its output.
 fn flag_reversals(dating: Dating?) -> u8 {
   claim if dating?.outcome is some(:reversed(pairs)) {
@@ -148,12 +164,15 @@ fn run(options: Options) -> u8 {
     options.dates is none or any read_dating returned dating { flag_reversals(dating) returned _ }
   }
 
-  // The groups that are left out are named first.
+  // The groups that are left out are named first, and then the thin samples.
   claim before io.save_or_print(_, _) {
-    any read_percentages returned found { note_outside_groups(found) returned _ }
+    any read_percentages returned found {
+      note_outside_groups(found) returned _ and note_thin_samples(found) returned _
+    }
   }
 
-  claim before flag_reversals(_) { note_outside_groups returned _ }
+  claim before note_thin_samples(_) { note_outside_groups returned _ }
+  claim before flag_reversals(_) { note_thin_samples returned _ }
 
   // Reversed dates never pass as a clean run.
   claim every read_dating returned dating {
@@ -177,6 +196,7 @@ fn run(options: Options) -> u8 {
 
   pieces = zones.cut(tree, piece_count)
   note_outside_groups(percentages)
+  note_thin_samples(percentages)
   exit_code = flag_reversals(dating)
   ages = dating?.age_model()
   groups = curves.arrange(percentages, choice.decide(percentages))

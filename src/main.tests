@@ -23,6 +23,9 @@ const pond_dates = """
 
 const pond_command = "pond.csv -s Trees -s Herbs"
 const aquatics_note = "pollen: outside the base count: \"Aquatics\" (1 taxon)\n"
+const pond_notes = aquatics_note + thin_note("40 cm (3)")
+
+fn thin_note(samples: Str) -> Text { "pollen: under 100 grains in the base count: {samples}\n" }
 
 fn with_pond(scene: fn()) {
   scenarios.run(
@@ -48,9 +51,9 @@ test "percentages are printed or saved" with scenarios {
     """
   with_pond(() => {
     expect run_command("{pond_command} --make percentages")
-      == CommandResult { stdout: expected, stderr: aquatics_note }
+      == CommandResult { stdout: expected, stderr: pond_notes }
     expect run_command("{pond_command} --make percentages -o out.csv")
-      == CommandResult { stderr: aquatics_note }
+      == CommandResult { stderr: pond_notes }
     expect read_file("out.csv") == expected
   })
 }
@@ -73,7 +76,8 @@ test "a mistyped group is named as outside the base count" with scenarios {
     write_file("c.csv", mistyped)
     expect run_command("c.csv -s Trees --make percentages") == CommandResult {
       stdout: expected,
-      stderr: "pollen: outside the base count: \"Tree\" (1 taxon), \"Aquatics\" (2 taxa)\n",
+      stderr: "pollen: outside the base count: \"Tree\" (1 taxon), \"Aquatics\" (2 taxa)\n"
+        + thin_note("0 cm (50), 8 cm (20)"),
     }
   })
 }
@@ -103,6 +107,12 @@ test "exactly the groups that are left out are named, first and in the file's or
     stderr.add("pollen: outside the base count: {entries.join(", ")}\n")
   }
 
+  base = rows.count(group => chosen.has(group))
+  thin = [(10, base), (20, 2 * base)].filter(((_, grains)) => grains < 100)
+  if not thin.is_empty() {
+    stderr.add(thin_note(thin.map(((depth, grains)) => "{depth} cm ({grains})").join(", ")))
+  }
+
   if is_reversed {
     command.add(" -d dates.csv")
     stderr.add(reversal_warning)
@@ -124,6 +134,7 @@ test "the groups that are left out stay on one line, however long or odd their n
     write_file("c.csv", "taxon,group,1,2\na,In,1,1\nb,{long_name},1,1\nc,\"Wet\u{b}herbs\",1,1")
     expect run_command("c.csv -s In --make zones").stderr
       == "pollen: outside the base count: \"{long_name}\" (1 taxon), \"Wet\\x0bherbs\" (1 taxon)\n"
+        + thin_note("1 cm (1), 2 cm (1)")
   })
 }
 
@@ -173,11 +184,11 @@ test "zones are listed from the top, and numbered from the bottom" with scenario
   with_pond(() => {
     expect run_command("{pond_command} --make zones") == CommandResult {
       stdout: "{header}\n2,10,20,,,2,Pinus–Poaceae\n1,30,40,,,2,Poaceae–Pinus\n",
-      stderr: aquatics_note,
+      stderr: pond_notes,
     }
 
     expect run_command("{pond_command} --make zones -z 1")
-      == CommandResult { stdout: "{header}\n1,10,40,,,4,Pinus–Poaceae\n", stderr: aquatics_note }
+      == CommandResult { stdout: "{header}\n1,10,40,,,4,Pinus–Poaceae\n", stderr: pond_notes }
     expect run_command("{pond_command} -z 5") == refusal(2, "can't make 5 zones from 4 samples")
     expect run_command("{pond_command} -z 0").exit_code == 2
   })
@@ -195,7 +206,8 @@ test "of two merges that cost the same, the shallower goes first" with scenarios
       "c.csv",
       "taxon,group,1,2,3\nAlnus,Trees,10,27,15\nBetula,Trees,27,15,10\nCarpinus,Trees,15,10,27\n",
     )
-    expect run_command("c.csv -s Trees -z 2 --make zones") == CommandResult { stdout: expected }
+    expect run_command("c.csv -s Trees -z 2 --make zones")
+      == CommandResult { stdout: expected, stderr: thin_note("1 cm (52), 2 cm (52), 3 cm (52)") }
   })
 }
 
@@ -319,18 +331,18 @@ test "dates that run backward are flagged, and give no ages" with scenarios {
   with_pond(() => {
     undated = run_command(command).stdout
     expect run_command("{command} -d dates.csv")
-      == CommandResult { exit_code: 3, stdout: undated, stderr: aquatics_note + reversal_warning }
+      == CommandResult { exit_code: 3, stdout: undated, stderr: pond_notes + reversal_warning }
   })
 }
 
 test "the diagram has an age axis only once the dates are in order" with scenarios {
   with_pond(() => {
     flagged = run_command("{pond_command} -d dates.csv")
-    expect (flagged.exit_code, flagged.stderr) == (3, aquatics_note + reversal_warning)
+    expect (flagged.exit_code, flagged.stderr) == (3, pond_notes + reversal_warning)
     expect flagged.stdout.ends_with("</svg>\n") and not flagged.stdout.contains("Age (")
 
     mended = run_command("{pond_command} -d dates.csv --reject B --age-unit varves")
-    expect (mended.exit_code, mended.stderr) == (0, aquatics_note)
+    expect (mended.exit_code, mended.stderr) == (0, pond_notes)
     expect mended.stdout.contains("Age (varves)")
   })
 }
@@ -350,7 +362,7 @@ test "every reversal is named, on standard error and in the diagram" with scenar
     ended = run_command("{pond_command} -d dates.csv")
     expect ended.exit_code == 3
     expect ended.stderr.starts_with(
-      "{aquatics_note}pollen: {pairs[0]}\npollen: {pairs[1]}\npollen: {pairs[2]}\npollen: the dates"
+      "{pond_notes}pollen: {pairs[0]}\npollen: {pairs[1]}\npollen: {pairs[2]}\npollen: the dates"
     )
     expect labels(ended.stdout, "warning")[1..] == pairs.map(pair => "{pair}.")
     expect shapes(ended.stdout, "flagged-marker").map(marker => marker[0].y).sorted_by(y => y)
@@ -370,7 +382,7 @@ test "a date that's far too young is flagged with every date that it contradicts
     ended = run_command("{pond_command} -d dates.csv")
     expect labels(ended.stdout, "accepted") == ["A: 100"]
     expect labels(ended.stdout, "flagged").sorted() == ["B: 2000", "C: 3000", "D: 400"]
-    expect ended.stderr.lines()[1..3] == [
+    expect ended.stderr.lines()[2..4] == [
       "pollen: D (age 400 at 40 cm) is younger than C (age 3000 at 30 cm) above it",
       "pollen: D (age 400 at 40 cm) is younger than B (age 2000 at 20 cm) above it",
     ]
@@ -381,7 +393,7 @@ test "rejecting the bad date brings the ages back" with scenarios {
   command = "{pond_command} -d dates.csv --reject B"
   with_pond(() => {
     ended = run_command("{command} --make zones")
-    expect (ended.exit_code, ended.stderr) == (0, aquatics_note)
+    expect (ended.exit_code, ended.stderr) == (0, pond_notes)
     expect ended.stdout.lines()[1..]
       == ["2,10,20,1000,2000,2,Pinus–Poaceae", "1,30,40,3000,,2,Poaceae–Pinus"]
     expect run_command("{command} --make percentages").stdout.lines()[2] == "20,2000,100,80,2,20"
@@ -453,7 +465,7 @@ test "other points are decimal points, and an ignored column isn't judged" with 
       "label;depth;age;error\nA;0.125;100;20\nB;2.1250;300;30\nC;1000.125;40000;1.200\n",
     )
     expect run_command("c.csv -s Trees -d d.csv --make percentages")
-      == CommandResult { stdout: expected }
+      == CommandResult { stdout: expected, stderr: thin_note("0.125 cm (2), 1.125 cm (4)") }
   })
 }
 
@@ -482,10 +494,15 @@ test "a damaged file is drawn or refused, and never causes a crash" (position: u
     expect ended.exit_code <= 3
     expect ended.stdout.ends_with("</svg>\n") == (ended.exit_code is 0 | 3)
 
-    // Only a run that makes its output may name groups, and a clean run says nothing else.
+    // Only a run that makes its output may give these notes, and a clean run says nothing else.
     lines = ended.stderr.lines()
-    notes = lines.count(line => line.starts_with("pollen: outside the base count: "))
-    expect notes <= if ended.exit_code is 0 | 3 { 1 } else { 0 }
+    var notes = 0
+    for subject in ["outside the base count", "under 100 grains in the base count"] {
+      times = lines.count(line => line.starts_with("pollen: {subject}: "))
+      expect times <= if ended.exit_code is 0 | 3 { 1 } else { 0 }
+      notes += times
+    }
+
     expect (lines.size == notes) == (ended.exit_code == 0)
   })
 }
@@ -501,7 +518,7 @@ test "the curves table has the diagram's order, and the ages" with scenarios {
     """
   with_pond(() => {
     expect run_command("{pond_command} -d dates.csv --reject B --make curves")
-      == CommandResult { stdout: expected, stderr: aquatics_note }
+      == CommandResult { stdout: expected, stderr: pond_notes }
   })
 }
 
@@ -588,7 +605,7 @@ test "a hidden group is pooled whole, and a pool with no grains isn't drawn" wit
   with_pond(() => {
     write_file("c.csv", text)
     expect run_command("c.csv -s Trees -s Herbs --min 1 --hide-group Herbs --make curves")
-      == CommandResult { stdout: expected }
+      == CommandResult { stdout: expected, stderr: thin_note("0 cm (50), 10 cm (40)") }
   })
 }
 
@@ -928,8 +945,10 @@ test "--subzones is accepted with the other tables, and doesn't alter them" with
   text = "taxon,group,0,10\nPinus,Trees,180,30\nBetula,Trees,20,20\n"
   make = each("percentages", "curves")
   with_pond(() => {
-    expect run_core(text, "--zones 2 --subzones --make {make}")
-      == CommandResult { stdout: "depth,age,base count,Pinus,Betula\n0,,200,90,10\n10,,50,60,40\n" }
+    expect run_core(text, "--zones 2 --subzones --make {make}") == CommandResult {
+      stdout: "depth,age,base count,Pinus,Betula\n0,,200,90,10\n10,,50,60,40\n",
+      stderr: thin_note("10 cm (50)"),
+    }
   })
 }
 
@@ -1077,8 +1096,6 @@ test "commas in an ignored column, or a tab after every comma, don't hide the se
     expect run_core(text, "-d d.csv --make percentages") == CommandResult { stdout: expected }
   })
 }
-
-fn thin_note(samples: Str) -> Text { "pollen: under 100 grains in the base count: {samples}\n" }
 
 test "samples under 100 grains are named from the top, and still used" with scenarios {
   text = """

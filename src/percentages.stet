@@ -240,3 +240,23 @@ pub fn Percentages.outside_groups(self) -> Map<Text, Int> {
 
   sizes
 }
+
+pub const thin_below: Grains = 100
+
+// A sample whose percentages rest on too few grains to be trusted.
+pub data ThinSample { depth: Depth, base: Grains }
+
+// Lists them from the top down.
+pub fn Percentages.thin_samples(self) -> List<ThinSample> {
+  claim every spectrum in @spectra {
+    result.has(ThinSample { depth: spectrum.depth, base: spectrum.base }) == (spectrum.base < 100)
+  }
+
+  claim every thin in result {
+    any spectrum in @spectra { spectrum.depth == thin.depth and spectrum.base == thin.base }
+  }
+
+  @spectra
+    .map(spectrum => ThinSample { depth: spectrum.depth, base: spectrum.base })
+    .filter(sample => sample.base < thin_below)
+}

@@ -1,6 +1,6 @@
 // The numbers behind the diagram, as CSV.
 import csv
-import ./counts { Depth, depth_text }
+import ./counts { Depth, depth_text, grains_text }
 import ./curves { Curve }
 import ./dates { AgeModel }
 import ./numbering { piece_code }
@@ -32,7 +32,7 @@ fn depth_table(
   for spectrum in percentages.spectra {
     out.write_cell(depth_text(spectrum.depth))
     out.write_cell(age_text(ages, spectrum.depth))
-    out.write_cell(spectrum.base.text().without_trailing_zeros())
+    out.write_cell(grains_text(spectrum.base))
     for percent in percents_in(spectrum) { out.write_cell(percent_text(percent)) }
     out.end_row()
   }
