@@ -1178,3 +1178,41 @@ test "exactly the samples under 100 grains are named, unless the run is refused"
   notes = if thin.is_empty() { "" } else { thin_note(thin.join(", ")) }
   errand.expect_notes(rows.join("\n"), aquatics_note + notes)
 }
+
+fn order_note(depths: Str) -> Text { "pollen: depths out of order in the header: {depths}\n" }
+
+test "a mistyped depth is named with its neighbors, and the samples are still sorted"
+    with scenarios {
+  text = "taxon,group,48,56,640,72,80\nPinus,Trees,90,80,70,60,50\nBetula,Trees,10,20,30,40,50\n"
+  expected = """
+    depth,age,base count,Pinus,Betula
+    48,,100,90,10
+    56,,100,80,20
+    72,,100,60,40
+    80,,100,50,50
+    640,,100,70,30
+
+    """
+  with_pond(() => {
+    expect run_core(text, "--make percentages")
+      == CommandResult { stdout: expected, stderr: order_note("56, 640, 72") }
+  })
+}
+
+test "groups are named first, then thin samples, depths out of order and reversed dates"
+    with scenarios {
+  text = """
+    taxon,group,980,990,1.000,1.010
+    Pinus,Trees,90,40,20,10
+    Betula,Trees,10,10,80,90
+    Typha,Aquatics,1,2,3,4
+    """.replace(",", "\t")
+  expected = zones_printed(["2,1,1.01,,,2,Betula–Pinus", "1,980,990,,,2,Pinus–Betula"])
+  notes = aquatics_note + thin_note("990 cm (50)") + order_note("980, 990, 1")
+  with_pond(() => {
+    write_file("d.csv", "label,depth,age\nA,0,900\nB,990,400\n")
+    ended = run_core(text, "-d d.csv -z 2 --make zones")
+    expect (ended.exit_code, ended.stdout) == (3, expected.stdout)
+    expect ended.stderr.starts_with("{notes}pollen: B (age 400 at 990 cm) is younger")
+  })
+}
