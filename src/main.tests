@@ -1216,3 +1216,40 @@ test "groups are named first, then thin samples, depths out of order and reverse
     expect ended.stderr.starts_with("{notes}pollen: B (age 400 at 990 cm) is younger")
   })
 }
+
+// A header that starts in order. Each slip then swaps two of its depths.
+type Slips = List<[u8; 2]> where it.size <= 3
+type DepthCount = Int where 2 <= it <= 8
+
+test "a header's first turn is named exactly when its depths neither all rise nor all fall" (
+  size: DepthCount,
+  is_falling: Bool,
+  slips: Slips,
+  errand: Errand,
+) with scenarios {
+  rising = List.filled_by(size, i => 4.5 * F64(i) - 7.0)
+  var depths = if is_falling { rising.reversed() } else { rising }
+  for [a, b] in slips { depths.swap(Int(a) % size, Int(b) % size) }
+
+  // The turn ends the shortest start of the header that's sorted neither way.
+  var notes = ""
+  for end in 3..=size {
+    sorted = depths[..end].sorted_by(depth => depth)
+    if depths[..end] != sorted and depths[..end] != sorted.reversed() {
+      notes = order_note(depths[end - 3..end].map(depth => "{depth}").join(", "))
+      break
+    }
+  }
+
+  header = "taxon,group,{depths.map(depth => depth.to_fixed(2)).join(",")}"
+  cells = ",50".repeat(size)
+  errand.expect_notes("{header}\nPinus,Trees{cells}\nPoaceae,Herbs{cells}", notes)
+}
+
+test "dates may come in any order, without a warning" with scenarios {
+  with_pond(() => {
+    write_file("d.csv", "label,depth,age\nB,10,200\nC,20,300\nA,0,100\n")
+    expect run_core(pine_and_birch([80, 80, 80]), "-d d.csv --make zones")
+      == zones_printed(["1,0,20,100,300,3,Pinus–Betula"])
+  })
+}
