@@ -25,10 +25,11 @@
 14. No two pieces have the same number and letter, and the diagram and the table agree on them.
 15. No line of an accepted file is ever read as a part of another row.
 16. Before any output is made, we're told of every sample whose base count is under 100, and of no other.
+17. Before any output is made, we're told if the header's depths neither all rise nor all fall, and
+    never otherwise.
 
 ## Other rules
-- Depths and dates may come in any order. A core needs two depths, and a dates file needs two dates
-  that aren't rejected.
+- A core needs two depths, and a dates file needs two dates that aren't rejected.
 - A depth, a taxon or a date's label that's listed twice is refused. When the names of taxa or groups
   are compared, in the file or from an option, case is ignored, and any run of white space (no-break
   spaces too) counts as one space. Neither holds for labels.

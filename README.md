@@ -36,10 +36,14 @@ any reversed dates or output. They don't change the output or the exit code, and
 
     pollen: outside the base count: "Spores" (2 taxa), "Aquatics" (2 taxa)
     pollen: under 100 grains in the base count: 10 cm (2), 30 cm (99.5)
+    pollen: depths out of order in the header: 56, 640, 72
 
 - **Groups left out.** Check them for a mistyped group, which would change every percentage.
 - **Thin samples** are all named, from the top, with their base counts. They're still used, and a few
   grains can make a spike or a zone. A sample with less than one grain is refused.
+- **Depths out of order.** If the header's depths neither all rise nor all fall, the first three
+  neighbors among which the direction turns are named, in the file's order. The samples are still sorted
+  and used. A typo that keeps the order goes unnoticed. Dates may come in any order, without a warning.
 
 ## Subzones
 The core is cut into pieces, and each is normally a zone. With `--subzones`, neighboring pieces that

@@ -15,7 +15,8 @@ pub data Taxon { name: Text, group: Text }
 // `counts` is in the order of the core's taxa.
 pub data Sample { depth: Depth, counts: List<Count> }
 
-pub data Core { taxa: List<Taxon>, samples: List<Sample> }
+// `samples` run from the top down, and `header_depths` has their depths in the file's order.
+pub data Core { taxa: List<Taxon>, samples: List<Sample>, header_depths: List<Depth> }
   where samples.size >= 2,
     every sample in samples { sample.counts.size == taxa.size },
     every i in 1..samples.size { samples[i - 1].depth < samples[i].depth }
@@ -140,6 +141,13 @@ pub fn parse(text: Str) -> Core {
     }
   }
 
+  claim if succeeds and sheet.parse(text, layout) returns source {
+    result.header_depths.size == source.header.cells.size - 2
+      and every i, depth in result.header_depths {
+        is_depth_in(depth, source.header.cells[i + 2], source.separator)
+      }
+  }
+
   sheet.Sheet { header, rows, separator } = sheet.parse(text, layout)
   if rows.is_empty() { fail Mistake { message: "there are no taxa" } }
   taxa = parse_taxa(rows)
@@ -156,6 +164,7 @@ pub fn parse(text: Str) -> Core {
 
   if samples.size < 2 { fail header.mistake("a core needs at least two depths") }
 
+  header_depths = samples.map(sample => sample.depth)
   samples.sort_by(sample => sample.depth)
   for i in 1..samples.size {
     if samples[i - 1].depth == samples[i].depth {
@@ -163,7 +172,7 @@ pub fn parse(text: Str) -> Core {
     }
   }
 
-  Core { taxa, samples }
+  Core { taxa, samples, header_depths }
 }
 
 // Lists the groups in the order that the file first names them.
@@ -174,4 +183,26 @@ pub fn Core.groups(self) -> List<Text> {
   }
 
   Set.of(@taxa.map(taxon => taxon.group)).keys()
+}
+
+// Whether the depths all rise or all fall, given that none is listed twice.
+pub spec fn are_in_order(depths: [Depth]) -> Bool {
+  (every i in 1..depths.size { depths[i - 1] < depths[i] })
+    or every i in 1..depths.size { depths[i - 1] >= depths[i] }
+}
+
+// Finds the first three neighbors among which the direction turns, and returns where they start.
+pub fn find_turn(depths: [Depth]) -> Int? {
+  claim (result is none) == are_in_order(depths)
+  claim if result is some(start) {
+    0 <= start <= depths.size - 3
+      and are_in_order(depths[..start + 2])
+      and not are_in_order(depths[start..start + 3])
+  }
+
+  for i in 2..depths.size {
+    if (depths[i - 1] < depths[i]) != (depths[0] < depths[1]) { return i - 2 }
+  }
+
+  none
 }

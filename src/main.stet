@@ -4,7 +4,7 @@ import io
 import system
 import ./choice { Choice, Minimum }
 import ./clustering { Tree }
-import ./counts { depth_text, grains_text }
+import ./counts { Depth, depth_text, grains_text }
 import ./curves
 import ./dates { Dating }
 import ./diagram { Height, Look }
@@ -76,12 +76,15 @@ fn bad_input(file: cli.File, mistake: Mistake) -> BadInput {
   BadInput { message: "{place}: {mistake.message}" }
 }
 
-fn read_percentages(file: cli.File, group_names: [Text], choice: Choice) -> Percentages {
+data CountsFile { percentages: Percentages, header_depths: List<Depth> }
+
+fn read_counts(file: cli.File, group_names: [Text], choice: Choice) -> CountsFile {
   text = io.read_text(file.path())
   {
     core = counts.parse(text)
     choice.check_names(core)
-    Percentages(core, choose_groups(core, group_names))
+    percentages = Percentages(core, choose_groups(core, group_names))
+    CountsFile { percentages, header_depths: core.header_depths }
   } catch mistake {
     fail bad_input(file, mistake)
   }
@@ -125,6 +128,21 @@ fn note_thin_samples(percentages: Percentages) {
   if not samples.is_empty() { note(describe_thin(samples)) }
 }
 
+fn describe_turn(depths: [Depth]) -> Text {
+  "depths out of order in the header: {depths.map(depth => depth_text(depth)).join(", ")}"
+}
+
+// Sorting the samples would hide a mistyped depth.
+fn note_header_order(depths: [Depth]) {
+  claim if counts.find_turn(depths) is some(start) {
+    note(describe_turn(depths[start..start + 3])) called and note.calls.size == 1
+  } else {
+    note never called
+  }
+
+  if counts.find_turn(depths) is some(start) { note(describe_turn(depths[start..start + 3])) }
+}
+
 // Returns the exit code for a run that goes on to make its output.
 fn flag_reversals(dating: Dating?) -> u8 {
   claim if dating?.outcome is some(:reversed(pairs)) {
@@ -159,20 +177,23 @@ fn run(options: Options) -> u8 {
   // dates have been flagged.
   claim never uses Stdout except [io.save_or_print]
   claim never uses files except [io.save_or_print, io.read_text, io.is_same_file]
-  claim before io.save_or_print(_, _) { read_percentages returned _ }
+  claim before io.save_or_print(_, _) { read_counts returned _ }
   claim before io.save_or_print(_, _) {
     options.dates is none or any read_dating returned dating { flag_reversals(dating) returned _ }
   }
 
-  // The groups that are left out are named first, and then the thin samples.
+  // The groups that are left out are named first, then thin samples, and then depths out of order.
   claim before io.save_or_print(_, _) {
-    any read_percentages returned found {
-      note_outside_groups(found) returned _ and note_thin_samples(found) returned _
+    any read_counts returned found {
+      note_outside_groups(found.percentages) returned _
+        and note_thin_samples(found.percentages) returned _
+        and note_header_order(found.header_depths) returned _
     }
   }
 
   claim before note_thin_samples(_) { note_outside_groups returned _ }
-  claim before flag_reversals(_) { note_thin_samples returned _ }
+  claim before note_header_order(_) { note_thin_samples returned _ }
+  claim before flag_reversals(_) { note_header_order returned _ }
 
   // Reversed dates never pass as a clean run.
   claim every read_dating returned dating {
@@ -186,7 +207,7 @@ fn run(options: Options) -> u8 {
     return report(:bad_command, "\"{name}\" is given to both --show and --hide")
   }
 
-  percentages = read_percentages(options.counts, options.sum, choice)
+  CountsFile { percentages, header_depths } = read_counts(options.counts, options.sum, choice)
   dating = options.dates.map(file => read_dating(file, options.reject))
   tree = Tree(percentages)
   piece_count = options.zones else zones.broken_stick_count(tree)
@@ -197,6 +218,7 @@ fn run(options: Options) -> u8 {
   pieces = zones.cut(tree, piece_count)
   note_outside_groups(percentages)
   note_thin_samples(percentages)
+  note_header_order(header_depths)
   exit_code = flag_reversals(dating)
   ages = dating?.age_model()
   groups = curves.arrange(percentages, choice.decide(percentages))

@@ -497,7 +497,11 @@ test "a damaged file is drawn or refused, and never causes a crash" (position: u
     // Only a run that makes its output may give these notes, and a clean run says nothing else.
     lines = ended.stderr.lines()
     var notes = 0
-    for subject in ["outside the base count", "under 100 grains in the base count"] {
+    for subject in [
+      "outside the base count",
+      "under 100 grains in the base count",
+      "depths out of order in the header",
+    ] {
       times = lines.count(line => line.starts_with("pollen: {subject}: "))
       expect times <= if ended.exit_code is 0 | 3 { 1 } else { 0 }
       notes += times
