@@ -1257,3 +1257,25 @@ test "dates may come in any order, without a warning" with scenarios {
       == zones_printed(["1,0,20,100,300,3,Pinus–Betula"])
   })
 }
+
+test "a mean that's higher only in its sixth place still names the piece" with scenarios {
+  text =
+    "taxon,group,0,10,20\nAlnus,Trees,201,199,203\nBetula,Trees,49,52,49\nPinus,Trees,50,50,50\n"
+  with_pond(() => {
+    expect run_core(text, "-z 1 --make zones") == zones_printed(["1,0,20,,,3,Alnus–Pinus"])
+  })
+}
+
+test "neighbors whose leading taxa tie get the same name, and are joined" with scenarios {
+  text = """
+    taxon,group,0,10,20,30
+    Pinus,Trees,120,120,121,119
+    Betula,Trees,120,120,120,120
+    Alnus,Trees,60,60,0,0
+    Ulmus,Trees,0,0,59,61
+    """
+  with_pond(() => {
+    expect run_core(text, "-z 2 --subzones --make zones")
+      == zones_printed(["1b,0,10,,,2,Pinus–Betula", "1a,20,30,,,2,Pinus–Betula"])
+  })
+}
