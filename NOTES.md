@@ -27,6 +27,7 @@
 16. Before any output is made, we're told of every sample whose base count is under 100, and of no other.
 17. Before any output is made, we're told if the header's depths neither all rise nor all fall, and
     never otherwise.
+18. A piece's name follows from its unrounded mean percentages, with ties in the file's order.
 
 ## Other rules
 - A core needs two depths, and a dates file needs two dates that aren't rejected.
@@ -67,6 +68,8 @@
   model (Bennett 1996). Only a part of the stick that's longer than the mean can add one.
 - The core is cut into pieces, each named for its two most abundant taxa in the base count. Each is a
   zone, but with `--subzones`, neighbors whose names read the same are the subzones of one.
+- The means behind a name are worked out to 25 places of a percent. If the last place leaves it in doubt
+  whether two of them tie, they do.
 - Zones are numbered, and their subzones lettered, from the bottom.
 - The column of zone labels is as wide as its longest, so letters can shift the whole tree sideways.
 - A zone line is halfway between two samples. The zone table gives the first and last samples instead.

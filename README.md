@@ -28,6 +28,11 @@ Zones are found by CONISS on square-root proportions, and a broken-stick test ch
 you give `--zones N`. That test can split mere noise into zones when fewer than about five plants
 vary, so give `--zones` for such a core.
 
+A zone is named for two taxa of the base count. The first has the highest mean of its unrounded
+percentages there. A mean that falls short by no more than a billionth of the highest ties with it, and
+the tied taxon that's earliest in the file wins. The second is chosen from the rest in the same way. A
+taxon with no grains there is never named.
+
 `--help` lists the options for size, scale and magnification.
 
 ## Warnings

@@ -1,5 +1,6 @@
 // Cuts the merging tree into pieces, and gathers those into zones.
 import ./clustering { Merge, Tree }
+import ./leaders { leading_taxa }
 import ./percentages { Percentages }
 
 // The samples `start..end`, counting from the top of the core.
@@ -14,12 +15,8 @@ pub fn Zone.end(self) -> Int { @pieces[@pieces.size - 1].end }
 
 // Names a piece for the two taxa in the base count that are most abundant in it.
 pub fn Piece.name(self, percentages: Percentages) -> Text {
-  spectra = percentages.spectra[@start..@end]
-  var totals = percentages.taxa_in_base()
-    .map(taxon => (taxon, spectra.sum(spectrum => spectrum.percents[taxon])))
-  totals.retain(((_, total)) => total > 0)
-  totals.sort_by(((_, total)) => -total)
-  totals.first_items(2).map(((taxon, _)) => percentages.taxa[taxon].name).join("–")
+  taxa = leading_taxa(percentages, percentages.spectra[@start..@end])
+  taxa.map(taxon => percentages.taxa[taxon].name).join("–")
 }
 
 // Whether the pieces follow one another from the first sample to the last, and none is empty.
