@@ -18,6 +18,7 @@ spec fn mean_of(spectra: [Spectrum], taxon: Int) -> Int {
 }
 
 fn mean_share(spectra: [Spectrum], taxon: Int) -> i128 {
+  require every spectrum in spectra { spectrum.base > 0 }
   claim result == mean_of(spectra, taxon)
 
   spectra.sum(spectrum => spectrum.counts[taxon].units * whole / spectrum.base.units) / spectra.size

@@ -14,6 +14,8 @@ pub data Layout { columns: List<Text>, complaint: Text }
 
 pub fn Row.mistake(self, message: Str) -> Mistake { Mistake { line: @line, message } }
 
+fn Row.is_blank(self) -> Bool { @cells.all(cell => cell.is_empty()) }
+
 // Whether a header begins with the required columns, in any case.
 fn Layout.fits(self, header: [Text]) -> Bool {
   header.first_items(@columns.size).map(cell => cell.lower_ascii()) == @columns
@@ -81,12 +83,32 @@ pub fn parse(text: Str, layout: Layout) -> Sheet {
     every row in result.rows { row.cells.size == result.header.cells.size }
   }
 
+  // Each row is read from its own line alone, and every line with anything in it gives a row.
+  claim if succeeds {
+    every row in [result.header] + result.rows {
+      text.lines().get(row.line - 1) is some(line)
+        and parse_row(row.line, line, result.separator) returns alone
+        and alone == row
+    }
+  }
+
+  claim if succeeds {
+    every i, line in text.lines() {
+      parse_row(i + 1, line, result.separator) returns row
+        and (row.is_blank() or row == result.header or result.rows.has(row))
+    }
+  }
+
   lines = text.lines()
   separator = separator_of(lines, layout)
   var rows = List<Row>()
   for i, line in lines {
+    invariant every j in 0..i {
+      parse_row(j + 1, lines[j], separator) returns done and (done.is_blank() or rows.has(done))
+    }
+
     row = parse_row(i + 1, line, separator)
-    if row.cells.any(cell => not cell.is_empty()) { rows.push(row) }
+    if not row.is_blank() { rows.push(row) }
   }
 
   header = rows.remove(0)
