@@ -91,5 +91,23 @@ def test_large_core():
     assert [label.text for label in labels] == [f"{row[0]} · {row[6]}" for row in rows]
 
 
+def test_long_warnings():
+    """However many samples are thin, all are named, and the output comes after the warnings."""
+    depths = [*range(9_998), 9_999, 9_998]
+    with open("thin.csv", "w") as file:
+        print("taxon,group", *depths, sep=",", file=file)
+        print("Pinus,Trees" + ",99.5" * len(depths), file=file)
+
+    command = [os.environ["PROGRAM"], "thin.csv", "-s", "Trees", "--make", "percentages"]
+    lines = subprocess.check_output(command, stderr=subprocess.STDOUT).decode().splitlines()
+    thin = ", ".join(f"{depth} cm (99.5)" for depth in sorted(depths))
+    assert lines[:3] == [
+        f"pollen: under 100 grains in the base count: {thin}",
+        "pollen: depths out of order in the header: 9997, 9999, 9998",
+        "depth,age,base count,Pinus",
+    ]
+
+
 test_example()
 test_large_core()
+test_long_warnings()
