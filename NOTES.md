@@ -1,9 +1,7 @@
 # Notes
 
 ## Open questions
-- Should pieces that share a name, but have another name between them, be one zone? The ticket for
-  `--subzones` says that pieces with the same name are, but that zone would be broken, against SPEC.md
-  and rule 2. So only neighbors are joined: `Pinus`, `Betula`, `Pinus` reads 1, 2, 3, and not 1a, 2, 1b.
+None.
 
 ## Rules that must always hold
 1. Only the plant groups that we chose enter a sample's base count, and every percentage is a count
@@ -66,8 +64,8 @@
   in the base count.
 - Unless the lab gives one, the number of pieces is the one that's furthest ahead of the broken-stick
   model (Bennett 1996). Only a part of the stick that's longer than the mean can add one.
-- The core is cut into pieces, each named for its two most abundant taxa in the base count. Each is a
-  zone, but with `--subzones`, neighbors whose names read the same are the subzones of one.
+- With `--subzones`, neighbors whose names read the same are the subzones of one zone. Only neighbors
+  join, and a name that comes back starts a new zone.
 - The means behind a name are worked out to 25 places of a percent. If the last place leaves it in doubt
   whether two of them tie, they do.
 - Zones are numbered, and their subzones lettered, from the bottom.

@@ -143,15 +143,22 @@ without its `--reject`.
 Each step below is proved by itself. That the command hands your options and each step's result to the
 next, and that the diagram and the tables show those results, is only tested.
 
+- **Rows.** If a file is accepted, each row is read from its own line alone, and every line with a cell
+  that isn't blank gives a row. Finding the separator, splitting a line into cells and refusing a line
+  break are only tested.
 - **Reading.** If a file is accepted, every count, depth and age is the number in its cell, and stays
   with its own plant or label. No count in it is doubtful, and nor is a depth between semicolons.
-  Telling which numbers are doubtful, finding a file's separator, splitting it into rows and cells and
-  accepting a sound file are only tested.
+  Telling which numbers are doubtful and accepting a sound file are only tested.
 - **The base count.** The groups that you name are chosen, and no others. An unknown name is
   refused. A sample's base count is the total of the chosen groups, whatever the other groups hold.
   Each percentage is its count over that base, rounded down to four places.
 - **Groups left out.** Exactly the groups outside the base count are found, each with its number of
   taxa. They're reported before any reversed dates or output, and there's no report if there are none.
+- **Thin samples.** Exactly the samples whose base count is under 100 are found. They're reported after
+  the groups and before any output, and there's no report if there are none.
+- **Depths out of order.** The header is reported exactly when its depths, in the file's order, neither
+  all rise nor all fall, and the three that are found are its first turn. That comes after the thin
+  samples, and before any reversed dates or output.
 - **The tree.** Each merge joins the most similar neighbors, judged by the chosen groups' plants alone.
   That's the pair with the lowest cost, by the formula in src/coniss.stet. Costs within a billionth of
   the lowest tie with it, and the shallowest such pair goes first. That the formula gives CONISS's rise
@@ -160,7 +167,11 @@ next, and that the diagram and the tables show those results, is only tested.
   samples, there are as many as were asked for, and each sample is in exactly one.
 - **The zones** hold just those pieces, unchanged and in order, and are unbroken too. Without
   `--subzones`, each has one piece. With it, two neighbors are in one zone exactly when they have the
-  same name. That a piece is named for its two most abundant taxa is only tested.
+  same name.
+- **A piece's leading taxa** are the first in the file that ties for the highest mean percentage, and
+  then the same among the rest. Both are in the base count and have grains in the piece. That's proved of
+  means that are cut to 25 places, with two units in the last place allowed toward a tie. That this gives
+  the same names as exact fractions do is only tested.
 - **Numbers and letters.** Zones are numbered, and their subzones lettered, from the bottom with none
   skipped. A zone of one piece has no letter, and no two pieces get the same number and letter.
 - **Which taxa get curves** follows the three rules under "Fitting a page". A name in those options is
@@ -195,7 +206,8 @@ Besides what's named above:
   are also compared with a plain version.
 - That `--subzones` leaves the drawn lines where they were, and the ages, the silhouettes and the tree
   alone, which is tried on generated cores. The other two tables are tried on an example.
-- The wording of every message, the order of the groups left out, and that messages reach standard error.
+- The wording of every message, the order of the groups left out and of the thin samples, that messages
+  reach standard error, and that a refused run prints no warning.
 - The exit codes and the CSV tables, which round percentages to two places.
 - All of the drawing. Tests measure the finished SVG: the widths and the depth, percent and age ticks
   on generated cores, scales, heights and dates, and the names, group bars, key, captions, zones, tree
