@@ -36,8 +36,9 @@ taxon with no grains there is never named.
 `--help` lists the options for size, scale and magnification.
 
 ## Warnings
-Whatever is being made, these lines go to standard error where they apply. They come in this order, before
-any reversed dates or output. They don't change the output or the exit code, and a refused run prints none.
+Whatever is being made, these lines go to standard error where they apply. They come in this order,
+before any reversed dates or output. They don't change the output or the exit code, and a refused run
+prints none.
 
     pollen: outside the base count: "Spores" (2 taxa), "Aquatics" (2 taxa)
     pollen: under 100 grains in the base count: 10 cm (2), 30 cm (99.5)

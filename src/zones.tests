@@ -1,4 +1,3 @@
-import arrays
 import ./counts
 
 // A core in which each sample has this much pine, and grass makes up the rest of 255 grains.
@@ -66,7 +65,7 @@ const tree_names: List<Text> = ["Pinus", "Alnus", "Ulmus", "Betula"]
 
 // Names a piece with these counts of the four trees. It lies between two other samples, and a taxon
 // outside the base count outnumbers the trees.
-fn name_of(samples: [[Int; 4]]) -> Text {
+fn name_of(samples: [List<Int>]) -> Text {
   depths = List.filled_by(samples.size + 2, i => "{i}").join(",")
   var text = "taxon,group,{depths}\nTypha,Out{",1e9".repeat(samples.size + 2)}"
   for i, name in tree_names {
@@ -77,7 +76,7 @@ fn name_of(samples: [[Int; 4]]) -> Text {
 }
 
 // The rule in exact fractions. The means share a denominator, so only their numerators are kept.
-fn exact_name(samples: [[Int; 4]]) -> Text {
+fn exact_name(samples: [List<Int>]) -> Text {
   var denominator: i128 = 1
   for sample in samples { denominator *= sample.sum() }
   var means = List.filled_by(4, i => samples.sum(sample => denominator / sample.sum() * sample[i]))
@@ -108,7 +107,7 @@ data Race { level: Level, shortfalls: [Shortfall?; 4] }
 type Races = List<Race> where 1 <= it.size <= 3  // More would overflow the exact fractions.
 
 test "a piece's name follows from its exact mean percentages" (races: Races) {
-  samples = races.map(race => arrays.map(race.shortfalls, shortfall => {
+  samples = races.map(race => race.shortfalls.map(shortfall => {
     if shortfall is some(grains) { race.level.grains - grains } else { 0 }
   }))
 
