@@ -1,31 +1,26 @@
 # Notes
 
-## Open questions
-None.
-
 ## Rules that must always hold
-1. Only the plant groups that we chose enter a sample's base count, and every percentage is a count
-   over that base.
+1. Only the groups that the lab chose enter a sample's base count, and every percentage is a count over
+   that base.
 2. Every zone is an unbroken run of depths, and every sample is in exactly one zone.
 3. Each merge joins the shallowest of the neighboring pairs that tie for the lowest cost.
-4. All silhouettes use the same width per percent, and none is cut off or runs into the next.
+4. All silhouettes, pools and bands use the same width per percent, and none is cut off or runs into the
+   next.
 5. Dates that run backward with depth are flagged, and no age is ever worked out from them.
-6. A mistake in our files is reported, and never drawn as if it were data.
-7. Before any output is made, we're told of every group that's outside the base count, and of no group
-   that's in it.
-8. No doubtful count, and no doubtful depth between semicolons, is ever used as data.
+6. A mistake in the lab's files is reported, and never used as data. That includes a doubtful count, and
+   a doubtful depth between semicolons.
+7. No line of an accepted file is ever read as a part of another row.
+8. Before any output is made, the lab is told of every group that's outside the base count, of every
+   sample whose base count is under 100, and of a header whose depths neither all rise nor all fall. It's
+   never told any of these falsely.
 9. Every grain in a sample's base count is in exactly one silhouette, its taxon's own or its group's
    pool, and in exactly one band of any summary.
-10. Choosing what's drawn never changes a base count, a taxon's percentage, an age or a zone.
-11. Pools and bands have the same width per percent as every other silhouette.
-12. `--subzones` never moves a line, and never changes a name, a percentage, an age or the tree.
-13. All the subzones of a zone have the same name.
-14. No two pieces have the same number and letter, and the diagram and the table agree on them.
-15. No line of an accepted file is ever read as a part of another row.
-16. Before any output is made, we're told of every sample whose base count is under 100, and of no other.
-17. Before any output is made, we're told if the header's depths neither all rise nor all fall, and
-    never otherwise.
-18. A piece's name follows from its unrounded mean percentages, with ties in the file's order.
+10. Neither choosing what's drawn nor `--subzones` ever changes a base count, a percentage, an age, the
+    tree, or a piece's depths or name. Choosing what's drawn never changes a zone.
+11. A piece's name follows from its unrounded mean percentages, with ties in the file's order, and all
+    the subzones of a zone have the same name.
+12. No two pieces have the same number and letter, and the diagram and the table agree on them.
 
 ## Other rules
 - A core needs two depths, and a dates file needs two dates that aren't rejected.
@@ -76,5 +71,6 @@ None.
 - Labels that would overlap are left out. A flagged date wins over a sound one, a sound one over a
   rejected one, and a thicker piece over a thinner. At one depth, a date in use hides a rejected one.
 - Tables round percentages to 2 places, with halves going up.
-- Tables put `'` before a name that a spreadsheet would run.
-  A row that has such a name, or a negative number, has all its cells quoted.
+- Tables put `'` before a name that a spreadsheet would run. In the percentages and curves tables, such
+  a name or a negative number is quoted, and so is every later cell of its row. In the zones table, the
+  whole row is quoted.
