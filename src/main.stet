@@ -16,7 +16,7 @@ import ./zones
 
 type GroupNames = List<Text> where it.size > 0, "choose at least one group"
 type ZoneCount = Int where it >= 1
-type Product = diagram | percentages | zones | curves
+pub type Product = diagram | percentages | zones | curves
 
 // Draws a pollen percentage diagram, with zones of similar vegetation.
 data Options {
@@ -237,7 +237,7 @@ fn run(options: Options) -> u8 {
   exit_code
 }
 
-fn main() -> u8 {
+pub fn main() -> u8 {
   options = cli.read<Options>("pollen") catch e { return cli.report(e) }
   run(options) catch e {
     match e {

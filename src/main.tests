@@ -1,31 +1,14 @@
 // These tests run the real main on a simulated machine.
 import server/scenarios { CommandResult, read_file, run_command, write_file }
+import ./end_to_end/command { aquatics_note, thin_note }
+import ./end_to_end/cores { GroupName, pine_and_birch, pond, pond_dates, pond_notes, pond_reversal }
 import ./measure {
   bottom_marks, colors, is_drawn_as, labels, marks_text, plots, shapes, side_marks, summary_bands,
   texts,
 }
 import ./svg { Point }
 
-const pond = """
-  taxon,group,10,20,30,40
-  Pinus,Trees,90,80,20,1
-  Typha,Aquatics,0,2,0,6
-  Poaceae,Herbs,10,20,80,2
-  """
-
-// The date B is too old.
-const pond_dates = """
-  label,depth,age
-  A,10,1000
-  B,20,5000
-  C,35,3500
-  """
-
 const pond_command = "pond.csv -s Trees -s Herbs"
-const aquatics_note = "pollen: outside the base count: \"Aquatics\" (1 taxon)\n"
-const pond_notes = aquatics_note + thin_note("40 cm (3)")
-
-fn thin_note(samples: Str) -> Text { "pollen: under 100 grains in the base count: {samples}\n" }
 
 fn with_pond(scene: fn()) {
   scenarios.run(
@@ -55,86 +38,6 @@ test "percentages are printed or saved" with scenarios {
     expect run_command("{pond_command} --make percentages -o out.csv")
       == CommandResult { stderr: pond_notes }
     expect read_file("out.csv") == expected
-  })
-}
-
-test "a mistyped group is named as outside the base count" with scenarios {
-  mistyped = """
-    taxon,group,0,8
-    Pinus,Trees,50,20
-    Quercus,Tree,50,80
-    Nymphaea,Aquatics,5,
-    Typha,aquatics,1,2
-    """
-  expected = """
-    depth,age,base count,Pinus,Quercus,Nymphaea,Typha
-    0,,50,100,100,10,2
-    8,,20,100,400,0,10
-
-    """
-  with_pond(() => {
-    write_file("c.csv", mistyped)
-    expect run_command("c.csv -s Trees --make percentages") == CommandResult {
-      stdout: expected,
-      stderr: "pollen: outside the base count: \"Tree\" (1 taxon), \"Aquatics\" (2 taxa)\n"
-        + thin_note("0 cm (50), 8 cm (20)"),
-    }
-  })
-}
-
-type GroupName = trees | tree | herbs | aquatics
-type RowGroups = List<GroupName> where it.size >= 1
-
-test "exactly the groups that are left out are named, first and in the file's order" (
-  rows: RowGroups,
-  named: List<GroupName>,
-  make: Product,
-  is_saved: Bool,
-  is_reversed: Bool,
-) with scenarios {
-  chosen = [rows[rows.size - 1]] + named.first_items(3).filter(group => rows.has(group))
-  var entries = List<Text>()
-  for i, group in rows {
-    if chosen.has(group) or rows[..i].has(group) { continue }
-    size = rows.count(other => other == group)
-    entries.push("\"{group.name}\" ({size} {if size == 1 { "taxon" } else { "taxa" }})")
-  }
-
-  var command = "c.csv --make {make.name}", stderr = ""
-  for group in chosen { command.add(" -s {group.name}") }
-  if is_saved { command.add(" -o out") }
-  if not entries.is_empty() {
-    stderr.add("pollen: outside the base count: {entries.join(", ")}\n")
-  }
-
-  base = rows.count(group => chosen.has(group))
-  thin = [(10, base), (20, 2 * base)].filter(((_, grains)) => grains < 100)
-  if not thin.is_empty() {
-    stderr.add(thin_note(thin.map(((depth, grains)) => "{depth} cm ({grains})").join(", ")))
-  }
-
-  if is_reversed {
-    command.add(" -d dates.csv")
-    stderr.add(reversal_warning)
-  }
-
-  var text = "taxon,group,10,20"
-  for i, group in rows { text.add("\nTaxon {i},{group.name},1,2") }
-  with_pond(() => {
-    write_file("c.csv", text)
-    ended = run_command(command)
-    expect (ended.exit_code, ended.stderr) == (if is_reversed { 3 } else { 0 }, stderr)
-  })
-}
-
-test "the groups that are left out stay on one line, however long or odd their names"
-    with scenarios {
-  long_name = "Algae".repeat(1000)
-  with_pond(() => {
-    write_file("c.csv", "taxon,group,1,2\na,In,1,1\nb,{long_name},1,1\nc,\"Wet\u{b}herbs\",1,1")
-    expect run_command("c.csv -s In --make zones").stderr
-      == "pollen: outside the base count: \"{long_name}\" (1 taxon), \"Wet\\x0bherbs\" (1 taxon)\n"
-        + thin_note("1 cm (1), 2 cm (1)")
   })
 }
 
@@ -320,25 +223,19 @@ test "--title heads the diagram, and isn't cut off in any alphabet" with scenari
   })
 }
 
-const reversal_warning = """
-  pollen: C (age 3500 at 35 cm) is younger than B (age 5000 at 20 cm) above it
-  pollen: the dates run backward, so no ages are given. Leave one out with --reject LABEL
-
-  """
-
 test "dates that run backward are flagged, and give no ages" with scenarios {
   command = "{pond_command} --make {each("zones", "percentages", "curves")}"
   with_pond(() => {
     undated = run_command(command).stdout
     expect run_command("{command} -d dates.csv")
-      == CommandResult { exit_code: 3, stdout: undated, stderr: pond_notes + reversal_warning }
+      == CommandResult { exit_code: 3, stdout: undated, stderr: pond_notes + pond_reversal }
   })
 }
 
 test "the diagram has an age axis only once the dates are in order" with scenarios {
   with_pond(() => {
     flagged = run_command("{pond_command} -d dates.csv")
-    expect (flagged.exit_code, flagged.stderr) == (3, pond_notes + reversal_warning)
+    expect (flagged.exit_code, flagged.stderr) == (3, pond_notes + pond_reversal)
     expect flagged.stdout.ends_with("</svg>\n") and not flagged.stdout.contains("Age (")
 
     mended = run_command("{pond_command} -d dates.csv --reject B --age-unit varves")
@@ -882,15 +779,6 @@ test "each zone's letters start again, and its subzones keep their ages" with sc
   })
 }
 
-// A core with a sample every 10 cm, in which birch makes up the rest of 100 grains.
-fn pine_and_birch(pine: [Int]) -> Text {
-  """
-    taxon,group,{List.filled_by(pine.size, i => "{10 * i}").join(",")}
-    Pinus,Trees,{pine.map(count => "{count}").join(",")}
-    Betula,Trees,{pine.map(count => "{100 - count}").join(",")}
-    """
-}
-
 test "a name with its taxa swapped, or with only the first, is another name" with scenarios {
   with_pond(() => {
     expect run_core(pine_and_birch([100, 80, 60, 40]), "--zones 4 --subzones --make zones")
@@ -1098,163 +986,6 @@ test "commas in an ignored column, or a tab after every comma, don't hide the se
   with_pond(() => {
     write_file("d.csv", dated)
     expect run_core(text, "-d d.csv --make percentages") == CommandResult { stdout: expected }
-  })
-}
-
-test "samples under 100 grains are named from the top, and still used" with scenarios {
-  text = """
-    taxon,group,30,20,10,0
-    Pinus,Trees,99.5,60,1,150
-    Tilia,Trees,,40,1,50
-    Typha,Aquatics,199,5,300,
-    """
-  expected = """
-    depth,age,base count,Pinus,Tilia,Typha
-    0,,200,75,25,0
-    10,,2,50,50,15000
-    20,,100,60,40,5
-    30,,99.5,100,0,200
-
-    """
-  with_pond(() => {
-    expect run_core(text, "--make percentages") == CommandResult {
-      stdout: expected,
-      stderr: aquatics_note + thin_note("10 cm (2), 30 cm (99.5)"),
-    }
-  })
-}
-
-// Pairs of these add up to just under 100 grains, exactly 100 and just over.
-table Amount | hundredths: Int {
-  one        | 100
-  under_half | 4999
-  half       | 5000
-  over_half  | 5001
-  most       | 9850
-  plenty     | 30_000
-}
-
-data Layer { pine: Amount, grass: Amount, cattail: Amount }
-type Layers = List<Layer> where 2 <= it.size <= 8
-
-// What's made, and how the run ends.
-type Ending = printed | saved | reversed | bad_dates | bad_name | too_many_zones
-data Errand { make: Product, ending: Ending }
-
-// Expects just these notes before any reversed dates, or none of them if the run is refused.
-fn Errand.expect_notes(self, text: Str, notes: Str) {
-  (options, exit_code, stderr) = match @ending {
-    :printed => ("", 0, "{notes}")
-    :saved => ("-o out", 0, "{notes}")
-    :reversed => ("-d dates.csv", 3, "{notes}{reversal_warning}")
-    :bad_dates =>
-      ("-d dates.csv --reject Z", 1, "pollen: dates.csv: there's no date \"Z\" to reject\n")
-    :bad_name => ("--show Zea", 1, "pollen: c.csv: there's no taxon \"Zea\"\n")
-    :too_many_zones => {
-      sample_count = text.lines()[0].count(",") - 1
-      ("-z 99", 2, "pollen: can't make 99 zones from {sample_count} samples\n")
-    }
-  }
-
-  with_pond(() => {
-    ended = run_core(text, "-s Herbs --make {@make.name} {options}")
-    expect (Int(ended.exit_code), ended.stderr) == (exit_code, stderr)
-  })
-}
-
-test "exactly the samples under 100 grains are named, unless the run is refused" (
-  layers: Layers,
-  errand: Errand,
-) with scenarios {
-  var rows: List<Text> = ["taxon,group", "Pinus,Trees", "Poaceae,Herbs", "Typha,Aquatics"]
-  var thin = List<Text>()
-  for i, layer in reverse layers {
-    depth = 2.5 * F64(i) - 1.0
-    rows[0].add(",{depth}")
-    for row, amount in [layer.pine, layer.grass, layer.cattail] {
-      rows[row + 1].add(",{F64(amount.hundredths) / 100.0}")
-    }
-
-    base = F64(layer.pine.hundredths + layer.grass.hundredths) / 100.0
-    if base < 100.0 { thin.insert(0, "{depth} cm ({base})") }
-  }
-
-  notes = if thin.is_empty() { "" } else { thin_note(thin.join(", ")) }
-  errand.expect_notes(rows.join("\n"), aquatics_note + notes)
-}
-
-fn order_note(depths: Str) -> Text { "pollen: depths out of order in the header: {depths}\n" }
-
-test "a mistyped depth is named with its neighbors, and the samples are still sorted"
-    with scenarios {
-  text = "taxon,group,48,56,640,72,80\nPinus,Trees,90,80,70,60,50\nBetula,Trees,10,20,30,40,50\n"
-  expected = """
-    depth,age,base count,Pinus,Betula
-    48,,100,90,10
-    56,,100,80,20
-    72,,100,60,40
-    80,,100,50,50
-    640,,100,70,30
-
-    """
-  with_pond(() => {
-    expect run_core(text, "--make percentages")
-      == CommandResult { stdout: expected, stderr: order_note("56, 640, 72") }
-  })
-}
-
-test "groups are named first, then thin samples, depths out of order and reversed dates"
-    with scenarios {
-  text = """
-    taxon,group,980,990,1.000,1.010
-    Pinus,Trees,90,40,20,10
-    Betula,Trees,10,10,80,90
-    Typha,Aquatics,1,2,3,4
-    """.replace(",", "\t")
-  expected = zones_printed(["2,1,1.01,,,2,Betula–Pinus", "1,980,990,,,2,Pinus–Betula"])
-  notes = aquatics_note + thin_note("990 cm (50)") + order_note("980, 990, 1")
-  with_pond(() => {
-    write_file("d.csv", "label,depth,age\nA,0,900\nB,990,400\n")
-    ended = run_core(text, "-d d.csv -z 2 --make zones")
-    expect (ended.exit_code, ended.stdout) == (3, expected.stdout)
-    expect ended.stderr.starts_with("{notes}pollen: B (age 400 at 990 cm) is younger")
-  })
-}
-
-// A header that starts in order. Each slip then swaps two of its depths.
-type Slips = List<[u8; 2]> where it.size <= 3
-type DepthCount = Int where 2 <= it <= 8
-
-test "a header's first turn is named exactly when its depths neither all rise nor all fall" (
-  size: DepthCount,
-  is_falling: Bool,
-  slips: Slips,
-  errand: Errand,
-) with scenarios {
-  rising = List.filled_by(size, i => 4.5 * F64(i) - 7.0)
-  var depths = if is_falling { rising.reversed() } else { rising }
-  for [a, b] in slips { depths.swap(Int(a) % size, Int(b) % size) }
-
-  // The turn ends the shortest start of the header that's sorted neither way.
-  var notes = ""
-  for end in 3..=size {
-    sorted = depths[..end].sorted_by(depth => depth)
-    if depths[..end] != sorted and depths[..end] != sorted.reversed() {
-      notes = order_note(depths[end - 3..end].map(depth => "{depth}").join(", "))
-      break
-    }
-  }
-
-  header = "taxon,group,{depths.map(depth => depth.to_fixed(2)).join(",")}"
-  cells = ",50".repeat(size)
-  errand.expect_notes("{header}\nPinus,Trees{cells}\nPoaceae,Herbs{cells}", notes)
-}
-
-test "dates may come in any order, without a warning" with scenarios {
-  with_pond(() => {
-    write_file("d.csv", "label,depth,age\nB,10,200\nC,20,300\nA,0,100\n")
-    expect run_core(pine_and_birch([80, 80, 80]), "-d d.csv --make zones")
-      == zones_printed(["1,0,20,100,300,3,Pinus–Betula"])
   })
 }
 
