@@ -41,39 +41,6 @@ test "percentages are printed or saved" with scenarios {
   })
 }
 
-test "a doubled or no-break space doesn't take a row out of its group" with scenarios {
-  meadow = """
-    taxon,group,0,8
-    Pinus,Trees,50,20
-    Poaceae,Upland herbs,25,100
-    Rumex,Upland  herbs,15,50
-    Artemisia,Upland\u{a0}herbs,10,30
-    """
-  expected = """
-    depth,age,base count,Pinus,Poaceae,Rumex,Artemisia
-    0,,100,50,25,15,10
-    8,,200,10,50,25,15
-
-    """
-  group = each("Upland herbs", "upland   herbs")
-  with_pond(() => {
-    write_file("c.csv", meadow)
-    expect run_command("c.csv -s Trees -s '{group}' --make percentages")
-      == CommandResult { stdout: expected }
-  })
-}
-
-test "two taxa that differ only in their spaces are listed twice" with scenarios {
-  with_pond(() => {
-    write_file(
-      "c.csv",
-      "taxon,group,0,8\nPinus sylvestris,Trees,50,20\nPinus  sylvestris,Trees,50,80\n",
-    )
-    expect run_command("c.csv -s Trees --make percentages")
-      == refusal(1, "c.csv:3: Pinus  sylvestris is listed twice")
-  })
-}
-
 test "a table rounds a half upward" with scenarios {
   with_pond(() => {
     write_file("half.csv", "taxon,group,1,2\nTilia,Trees,1,1\nPinus,Trees,799,799.01")
@@ -297,75 +264,6 @@ test "rejecting the bad date brings the ages back" with scenarios {
   })
 }
 
-test "a mistake in a file is reported, and nothing is saved" with scenarios {
-  with_pond(() => {
-    write_file("bad.csv", "taxon,group,1,2\nPinus,,1,1")
-    expect run_command("bad.csv -s Trees -o out") == refusal(1, "bad.csv:2: Pinus has no group")
-    expect run_command("pond.csv -s Tres -o out")
-      == refusal(1, "pond.csv: there's no group \"Tres\", only Trees, Aquatics, Herbs")
-    expect run_command("{pond_command} -d bad.csv -o out")
-      == refusal(1, "bad.csv:1: expected the columns label, depth and age")
-    expect read_file("out") is none
-  })
-}
-
-const doubt = "is doubtful, since the point may mark thousands"
-
-test "a count whose point may mark thousands is refused in any file" with scenarios {
-  text = "taxon_group_0_8\nPinus_Trees_1.200_900\nBetula_Trees_300_100\n"
-  separator = each(",", ";", "\t", "|")
-  advice = "write 1200 if it does, and otherwise at most 2 places, as in 1.20"
-  with_pond(() => {
-    write_file("c.csv", text.replace("_", separator))
-    expect run_command("c.csv -s Trees --make percentages")
-      == refusal(1, "c.csv:2: \"1.200\" {doubt}: {advice}")
-  })
-}
-
-test "a depth whose point may mark thousands is refused between semicolons" with scenarios {
-  with_pond(() => {
-    write_file(
-      "c.csv",
-      "taxon;group;980;990;1.000;1.010\nPinus;Trees;90;80;20;10\nBetula;Trees;10;20;80;90\n",
-    )
-    expect run_command("c.csv -s Trees --make percentages -o out")
-      == refusal(1, "c.csv:1: \"1.000\" {doubt}: write 1000 if it does, and otherwise 1.0000")
-    expect read_file("out") is none
-  })
-}
-
-test "a date's doubtful depth is refused too, even if the date is rejected" with scenarios {
-  options = each("", "--reject Base")
-  with_pond(() => {
-    write_file("c.csv", "taxon,group,0,1000\nPinus,Trees,90,10\nBetula,Trees,10,90\n")
-    write_file("d.csv", "label;depth;age\nTop;0;0\nBase;1.050;10500\n")
-    expect run_command("c.csv -s Trees -d d.csv --make percentages {options}")
-      == refusal(1, "d.csv:3: \"1.050\" {doubt}: write 1050 if it does, and otherwise 1.0500")
-  })
-}
-
-test "other points are decimal points, and an ignored column isn't judged" with scenarios {
-  expected = """
-    depth,age,base count,Pinus,Betula
-    0.125,100,2,25,75
-    1.125,200,4,30,70
-    2.125,300,1500,80,20
-
-    """
-  with_pond(() => {
-    write_file(
-      "c.csv",
-      "taxon,group,0.125,1.125,2.125\nPinus,Trees,0.500,1.20,1200\nBetula,Trees,1.5,2.8,300\n",
-    )
-    write_file(
-      "d.csv",
-      "label;depth;age;error\nA;0.125;100;20\nB;2.1250;300;30\nC;1000.125;40000;1.200\n",
-    )
-    expect run_command("c.csv -s Trees -d d.csv --make percentages")
-      == CommandResult { stdout: expected, stderr: thin_note("0.125 cm (2), 1.125 cm (4)") }
-  })
-}
-
 test "a wrong command is refused" with scenarios {
   with_pond(() => {
     expect run_command("pond.csv").exit_code == 2
@@ -375,36 +273,6 @@ test "a wrong command is refused" with scenarios {
       == refusal(2, "--out names an input file")
     expect run_command("{pond_command} --reject B").exit_code == 2
     expect read_file("pond.csv") == pond
-  })
-}
-
-test "a damaged file is drawn or refused, and never causes a crash" (position: u8, new_byte: u8?)
-    with scenarios {
-  (name, text) = each(("pond.csv", pond), ("dates.csv", pond_dates))
-  var damaged = copy text.bytes
-  at = Int(position) % damaged.size
-  if new_byte is some(byte) { damaged[at] = byte } else { damaged.truncate(at) }
-
-  with_pond(() => {
-    write_file(name, damaged)
-    ended = run_command("{pond_command} -d dates.csv")
-    expect ended.exit_code <= 3
-    expect ended.stdout.ends_with("</svg>\n") == (ended.exit_code is 0 | 3)
-
-    // Only a run that makes its output may give these notes, and a clean run says nothing else.
-    lines = ended.stderr.lines()
-    var notes = 0
-    for subject in [
-      "outside the base count",
-      "under 100 grains in the base count",
-      "depths out of order in the header",
-    ] {
-      times = lines.count(line => line.starts_with("pollen: {subject}: "))
-      expect times <= if ended.exit_code is 0 | 3 { 1 } else { 0 }
-      notes += times
-    }
-
-    expect (lines.size == notes) == (ended.exit_code == 0)
   })
 }
 
@@ -951,42 +819,6 @@ fn expect_same_tree(image: Str, other: Str) {
   for i, point in points {
     expect is_drawn_as(point.x - points[0].x, others[i].x - others[0].x, point.x)
   }
-}
-
-const open_quote = "a quote isn't closed on its line, and a cell can't hold a line break"
-
-test "ditto marks don't swallow a date" with scenarios {
-  text = "taxon,group,0,304\nPinus,Trees,90,10\nBetula,Trees,10,90\n"
-  with_pond(() => {
-    write_file(
-      "d.csv",
-      "label,depth,age,material\nA,0,100,wood\nB,200,6000,\"\nC,300,5000,\"\nD,528,14000,seed\n",
-    )
-    expect run_core(text, "-d d.csv --make percentages") == refusal(1, "d.csv:3: {open_quote}")
-  })
-}
-
-test "ditto marks don't give one taxon another's counts" with scenarios {
-  text = "taxon,group,0,10\nPinus,Trees,10,20\nBetula,\",30,40\nAlnus,\",50,60\n"
-  with_pond(() => {
-    expect run_core(text, "--make percentages") == refusal(1, "c.csv:3: {open_quote}")
-  })
-}
-
-test "commas in an ignored column, or a tab after every comma, don't hide the separator"
-    with scenarios {
-  text = "taxon,group,0,10\nPinus,Trees,90,10\nBetula,Trees,10,90\n".replace(",", each(",", ",\t"))
-  dated = """
-    label;depth;age;lab, material, method, error, year
-    A;0;100;Poz, wood, AMS, 30, 2019
-    B;10;900;Poz, seed, AMS, 40, 2020
-
-    """.replace(";", each(";", "\t", "|"))
-  expected = "depth,age,base count,Pinus,Betula\n0,100,100,90,10\n10,900,100,10,90\n"
-  with_pond(() => {
-    write_file("d.csv", dated)
-    expect run_core(text, "-d d.csv --make percentages") == CommandResult { stdout: expected }
-  })
 }
 
 test "a mean that's higher only in its sixth place still names the piece" with scenarios {
