@@ -21,6 +21,16 @@ pub fn shapes(image: Str, class: Str) -> List<List<Point>> {
   }))
 }
 
+// The level at which each of `shapes(image, class)` starts.
+pub fn line_levels(image: Str, class: Str) -> List<F64> {
+  shapes(image, class).map(line => line[0].y)
+}
+
+// The top and the bottom of each rectangle that shades a zone.
+pub fn shade_spans(image: Str, class: Str) -> List<(F64, F64)> {
+  shapes(image, class).map(shade => (shade[0].y, shade[2].y))
+}
+
 // The color that each of `shapes(image, class)` gets from the element around it.
 pub fn colors(image: Str, class: Str) -> List<Text> {
   var found = List<Text>(), color = ""
