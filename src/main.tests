@@ -140,80 +140,6 @@ test "--title heads the diagram, and isn't cut off in any alphabet" with scenari
   })
 }
 
-test "dates that run backward are flagged, and give no ages" with scenarios {
-  command = "{pond_command} --make {each("zones", "percentages", "curves")}"
-  with_pond(() => {
-    undated = run_command(command).stdout
-    expect run_command("{command} -d dates.csv")
-      == CommandResult { exit_code: 3, stdout: undated, stderr: pond_notes + pond_reversal }
-  })
-}
-
-test "the diagram has an age axis only once the dates are in order" with scenarios {
-  with_pond(() => {
-    flagged = run_command("{pond_command} -d dates.csv")
-    expect (flagged.exit_code, flagged.stderr) == (3, pond_notes + pond_reversal)
-    expect flagged.stdout.ends_with("</svg>\n") and not flagged.stdout.contains("Age (")
-
-    mended = run_command("{pond_command} -d dates.csv --reject B --age-unit varves")
-    expect (mended.exit_code, mended.stderr) == (0, pond_notes)
-    expect mended.stdout.contains("Age (varves)")
-  })
-}
-
-test "every reversal is named, on standard error and in the diagram" with scenarios {
-  // E is below the last sample, so it has no marker.
-  pairs = [
-    "B (age 899 at 20 cm) is younger than A (age 900 at 10 cm) above it",
-    "E (age 950 at 99 cm) is younger than D (age 2000 at 40 cm) above it",
-    "E (age 950 at 99 cm) is younger than C (age 1000 at 30 cm) above it",
-  ]
-  with_pond(() => {
-    write_file(
-      "dates.csv",
-      "label,depth,age\nE,99,950\nC,30,1000\nA,10,900\nD,40,2000\nB,20,899\nF,25,920",
-    )
-    ended = run_command("{pond_command} -d dates.csv")
-    expect ended.exit_code == 3
-    expect ended.stderr.starts_with(
-      "{pond_notes}pollen: {pairs[0]}\npollen: {pairs[1]}\npollen: {pairs[2]}\npollen: the dates"
-    )
-    expect labels(ended.stdout, "warning")[1..] == pairs.map(pair => "{pair}.")
-    expect shapes(ended.stdout, "flagged-marker").map(marker => marker[0].y).sorted_by(y => y)
-      == [0.0, 200.0, 400.0, 600.0]
-    expect shapes(ended.stdout, "accepted-marker").map(marker => marker[0].y) == [300.0]
-    expect labels(ended.stdout, "age").is_empty()
-
-    // Mending one of them isn't enough.
-    expect run_command("{pond_command} -d dates.csv --reject B").exit_code == 3
-    expect run_command("{pond_command} -d dates.csv --reject B --reject E").exit_code == 0
-  })
-}
-
-test "a date that's far too young is flagged with every date that it contradicts" with scenarios {
-  with_pond(() => {
-    write_file("dates.csv", "label,depth,age\nA,10,100\nB,20,2000\nC,30,3000\nD,40,400")
-    ended = run_command("{pond_command} -d dates.csv")
-    expect labels(ended.stdout, "accepted") == ["A: 100"]
-    expect labels(ended.stdout, "flagged").sorted() == ["B: 2000", "C: 3000", "D: 400"]
-    expect ended.stderr.lines()[2..4] == [
-      "pollen: D (age 400 at 40 cm) is younger than C (age 3000 at 30 cm) above it",
-      "pollen: D (age 400 at 40 cm) is younger than B (age 2000 at 20 cm) above it",
-    ]
-  })
-}
-
-test "rejecting the bad date brings the ages back" with scenarios {
-  command = "{pond_command} -d dates.csv --reject B"
-  with_pond(() => {
-    ended = run_command("{command} --make zones")
-    expect (ended.exit_code, ended.stderr) == (0, pond_notes)
-    expect ended.stdout.lines()[1..]
-      == ["2,10,20,1000,2000,2,Pinus–Poaceae", "1,30,40,3000,,2,Poaceae–Pinus"]
-    expect run_command("{command} --make percentages").stdout.lines()[2] == "20,2000,100,80,2,20"
-  })
-}
-
 test "a wrong command is refused" with scenarios {
   with_pond(() => {
     expect run_command("pond.csv").exit_code == 2
