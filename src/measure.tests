@@ -84,6 +84,8 @@ pub data Plot { name: Text, left: F64, right: F64, silhouette: List<F64>, outlin
 
 pub fn Plot.width(self) -> F64 { hundredths(@right - @left) }
 
+pub fn Plot.describe(self) -> Text { "{@name} {@silhouette} {@outline}" }
+
 pub fn plots(image: Str) -> List<Plot> {
   names = headings(image)
   outlines = shapes(image, "outline")

@@ -22,6 +22,12 @@ pub fn run(counts: [u8], options: Str, dates: [u8]? = none) -> Ended {
   ended
 }
 
+// Expects a run that succeeded with just these warnings, and returns what it printed.
+pub fn Ended.output_after(self, notes: Str) -> Text {
+  expect (@exit_code, @stderr) == (0, notes)
+  @stdout
+}
+
 pub fn refusal(exit_code: Int, message: Str) -> Ended {
   Ended { exit_code, stderr: "pollen: {message}\n" }
 }
