@@ -1,23 +1,11 @@
-// These tests run the real main on a simulated machine.
-import server/scenarios { CommandResult, read_file, run_command, write_file }
-import ./end_to_end/cores { GroupName, pine_and_birch, pond, pond_dates, pond_notes, pond_reversal }
+// The command line, and where the output goes. The command's other tests are in end_to_end/.
+import server/scenarios { CommandResult, read_file, run_command }
+import ./end_to_end/command { Ended, refusal }
+import ./end_to_end/cores { pond, pond_dates, pond_notes }
 
-const pond_command = "pond.csv -s Trees -s Herbs"
+with scenarios
 
-fn with_pond(scene: fn()) {
-  scenarios.run(
-    main,
-    autostart: false,
-    files: [("pond.csv", pond), ("dates.csv", pond_dates)],
-    scene,
-  )
-}
-
-fn refusal(exit_code: u8, message: Str) -> CommandResult {
-  CommandResult { exit_code, stderr: "pollen: {message}\n" }
-}
-
-test "percentages are printed or saved" with scenarios {
+test "percentages are printed or saved" {
   expected = """
     depth,age,base count,Pinus,Typha,Poaceae
     10,,100,90,0,10
@@ -26,24 +14,13 @@ test "percentages are printed or saved" with scenarios {
     40,,3,33.33,200,66.67
 
     """
-  with_pond(() => {
-    expect run_command("{pond_command} --make percentages")
-      == CommandResult { stdout: expected, stderr: pond_notes }
-    expect run_command("{pond_command} --make percentages -o out.csv")
-      == CommandResult { stderr: pond_notes }
-    expect read_file("out.csv") == expected
-  })
+  expect command.run(pond, "-s Trees -s Herbs --make percentages")
+    == Ended { stdout: expected, stderr: pond_notes }
+  expect command.run(pond, "-s Trees -s Herbs --make percentages -o out")
+    == Ended { stderr: pond_notes, saved: expected }
 }
 
-test "a table rounds a half upward" with scenarios {
-  with_pond(() => {
-    write_file("half.csv", "taxon,group,1,2\nTilia,Trees,1,1\nPinus,Trees,799,799.01")
-    expect run_command("half.csv -s Trees --make percentages").stdout.lines()[1..]
-      == ["1,,800,0.13,99.88", "2,,800.01,0.12,99.88"]
-  })
-}
-
-test "a size that's out of range is refused, and never rounded" with scenarios {
+test "a size that's out of range is refused, and never rounded" {
   option = each(
     "--scale 0",
     "--scale 0.25",
@@ -59,21 +36,24 @@ test "a size that's out of range is refused, and never rounded" with scenarios {
     "--height 99",
     "--height 1000001",
   )
-  with_pond(() => {
-    ended = run_command("{pond_command} {option}")
-    expect (ended.exit_code, ended.stdout) == (2, "")
-    expect ended.stderr.lines()[0].contains(option.cut(' ').0)
-  })
+  ended = command.run(pond, "-s Trees -s Herbs {option}")
+  expect (ended.exit_code, ended.stdout) == (2, "")
+  expect ended.stderr.lines()[0].contains(option.cut(' ').0)
 }
 
-test "a wrong command is refused" with scenarios {
-  with_pond(() => {
-    expect run_command("pond.csv").exit_code == 2
-    expect run_command("lake.csv -s Trees") == refusal(2, "lake.csv: no such file or folder")
-    expect run_command("{pond_command} -o pond.csv") == refusal(2, "--out names an input file")
-    expect run_command("{pond_command} -d dates.csv -o dates.csv")
-      == refusal(2, "--out names an input file")
-    expect run_command("{pond_command} --reject B").exit_code == 2
+test "a wrong command is refused" {
+  expect command.run(pond, "").exit_code == 2
+  expect command.run(pond, "-s Trees -s Herbs --reject B").exit_code == 2
+  expect command.run(pond, "-s Trees -s Herbs -o d.csv", pond_dates)
+    == refusal(2, "--out names an input file")
+}
+
+test "the counts file has to exist, and is never overwritten" {
+  scenarios.run(main, autostart: false, files: [("pond.csv", pond)], () => {
+    expect run_command("lake.csv -s Trees")
+      == CommandResult { exit_code: 2, stderr: "pollen: lake.csv: no such file or folder\n" }
+    expect run_command("pond.csv -s Trees -s Herbs -o pond.csv")
+      == CommandResult { exit_code: 2, stderr: "pollen: --out names an input file\n" }
     expect read_file("pond.csv") == pond
   })
 }
