@@ -184,25 +184,3 @@ pub fn Core.groups(self) -> List<Text> {
 
   Set.of(@taxa.map(taxon => taxon.group)).keys()
 }
-
-// Whether the depths all rise or all fall, given that none is listed twice.
-pub spec fn are_in_order(depths: [Depth]) -> Bool {
-  (every i in 1..depths.size { depths[i - 1] < depths[i] })
-    or every i in 1..depths.size { depths[i - 1] >= depths[i] }
-}
-
-// Finds the first three neighbors among which the direction turns, and returns where they start.
-pub fn find_turn(depths: [Depth]) -> Int? {
-  claim (result is none) == are_in_order(depths)
-  claim if result is some(start) {
-    0 <= start <= depths.size - 3
-      and are_in_order(depths[..start + 2])
-      and not are_in_order(depths[start..start + 3])
-  }
-
-  for i in 2..depths.size {
-    if (depths[i - 1] < depths[i]) != (depths[0] < depths[1]) { return i - 2 }
-  }
-
-  none
-}

@@ -4,14 +4,15 @@ import io
 import system
 import ./choice { Choice, Minimum }
 import ./clustering { Tree }
-import ./counts { Depth, depth_text, grains_text }
+import ./counts
 import ./curves
 import ./dates { Dating }
 import ./diagram { Height, Look }
 import ./panels { Magnification, PixelsPerPercent, RareLimit, Scale }
-import ./percentages { Percentages, ThinSample, choose_groups, thin_below }
+import ./percentages { Percentages, choose_groups }
 import ./sheet { Mistake }
 import ./tables
+import ./warnings { Warning }
 import ./zones
 
 type GroupNames = List<Text> where it.size > 0, "choose at least one group"
@@ -76,15 +77,24 @@ fn bad_input(file: cli.File, mistake: Mistake) -> BadInput {
   BadInput { message: "{place}: {mistake.message}" }
 }
 
-data CountsFile { percentages: Percentages, header_depths: List<Depth> }
+// The warnings are returned and not printed, since a run that's refused later gives none.
+fn read_counts(
+  file: cli.File,
+  group_names: [Text],
+  choice: Choice,
+) -> (Percentages, List<Warning>) {
+  claim if succeeds {
+    any counts.parse returned core {
+      identical(result.1, warnings.find(result.0, core.header_depths))
+    }
+  }
 
-fn read_counts(file: cli.File, group_names: [Text], choice: Choice) -> CountsFile {
   text = io.read_text(file.path())
   {
     core = counts.parse(text)
     choice.check_names(core)
     percentages = Percentages(core, choose_groups(core, group_names))
-    CountsFile { percentages, header_depths: core.header_depths }
+    (percentages, warnings.find(percentages, core.header_depths))
   } catch mistake {
     fail bad_input(file, mistake)
   }
@@ -95,52 +105,14 @@ fn read_dating(file: cli.File, rejected_labels: [Text]) -> Dating {
   Dating(dates.parse(text), rejected_labels) catch mistake { fail bad_input(file, mistake) }
 }
 
-fn describe_outside(groups: Map<Text, Int>) -> Text {
-  entries = groups.map((name, size) => "\"{name}\" ({counts.taxa_text(size)})")
-  "outside the base count: {entries.join(", ")}"
-}
-
-// A mistyped group looks like any other that wasn't chosen, so the lab is told of them all.
-fn note_outside_groups(percentages: Percentages) {
-  claim if every taxon in percentages.taxa { percentages.chosen_groups.has(taxon.group) } {
-    note never called
-  } else {
-    note(describe_outside(percentages.outside_groups())) called and note.calls.size == 1
+fn warn(found: [Warning]) {
+  // Each is printed once, and in its turn.
+  claim note.calls.size == found.size
+  claim before note(message) {
+    found.get(note.calls.size) is some(next) and message == next.describe()
   }
 
-  groups = percentages.outside_groups()
-  if not groups.is_empty() { note(describe_outside(groups)) }
-}
-
-fn describe_thin(samples: [ThinSample]) -> Text {
-  entries = samples.map(sample => "{depth_text(sample.depth)} cm ({grains_text(sample.base)})")
-  "under {grains_text(thin_below)} grains in the base count: {entries.join(", ")}"
-}
-
-fn note_thin_samples(percentages: Percentages) {
-  claim if every spectrum in percentages.spectra { spectrum.base >= 100 } {
-    note never called
-  } else {
-    note(describe_thin(percentages.thin_samples())) called and note.calls.size == 1
-  }
-
-  samples = percentages.thin_samples()
-  if not samples.is_empty() { note(describe_thin(samples)) }
-}
-
-fn describe_turn(depths: [Depth]) -> Text {
-  "depths out of order in the header: {depths.map(depth => depth_text(depth)).join(", ")}"
-}
-
-// Sorting the samples would hide a mistyped depth.
-fn note_header_order(depths: [Depth]) {
-  claim if counts.find_turn(depths) is some(start) {
-    note(describe_turn(depths[start..start + 3])) called and note.calls.size == 1
-  } else {
-    note never called
-  }
-
-  if counts.find_turn(depths) is some(start) { note(describe_turn(depths[start..start + 3])) }
+  for warning in found { note(warning.describe()) }
 }
 
 // Returns the exit code for a run that goes on to make its output.
@@ -182,18 +154,11 @@ fn run(options: Options) -> u8 {
     options.dates is none or any read_dating returned dating { flag_reversals(dating) returned _ }
   }
 
-  // The groups that are left out are named first, then thin samples, and then depths out of order.
+  // The counts' warnings come before any reversed dates or output.
+  claim before flag_reversals(_) { warn returned _ }
   claim before io.save_or_print(_, _) {
-    any read_counts returned found {
-      note_outside_groups(found.percentages) returned _
-        and note_thin_samples(found.percentages) returned _
-        and note_header_order(found.header_depths) returned _
-    }
+    any read_counts returned (_, found) { warn(found) returned _ }
   }
-
-  claim before note_thin_samples(_) { note_outside_groups returned _ }
-  claim before note_header_order(_) { note_thin_samples returned _ }
-  claim before flag_reversals(_) { note_header_order returned _ }
 
   // Reversed dates never pass as a clean run.
   claim every read_dating returned dating {
@@ -207,7 +172,7 @@ fn run(options: Options) -> u8 {
     return report(:bad_command, "\"{name}\" is given to both --show and --hide")
   }
 
-  CountsFile { percentages, header_depths } = read_counts(options.counts, options.sum, choice)
+  (percentages, counts_warnings) = read_counts(options.counts, options.sum, choice)
   dating = options.dates.map(file => read_dating(file, options.reject))
   tree = Tree(percentages)
   piece_count = options.zones else zones.broken_stick_count(tree)
@@ -216,9 +181,7 @@ fn run(options: Options) -> u8 {
   }
 
   pieces = zones.cut(tree, piece_count)
-  note_outside_groups(percentages)
-  note_thin_samples(percentages)
-  note_header_order(header_depths)
+  warn(counts_warnings)
   exit_code = flag_reversals(dating)
   ages = dating?.age_model()
   groups = curves.arrange(percentages, choice.decide(percentages))

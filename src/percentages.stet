@@ -220,43 +220,3 @@ pub fn Percentages.taxa_in_base(self) -> List<Int> {
   prove positions == range_list(0, @taxa.size)
   positions.filter(i => @chosen_groups.has(@taxa[i].group))
 }
-
-// Counts the taxa of each group that isn't chosen, in the order that the file first names them.
-pub fn Percentages.outside_groups(self) -> Map<Text, Int> {
-  claim every taxon in @taxa {
-    result.has(taxon.group) == not @chosen_groups.has(taxon.group)
-  }
-
-  claim every group, size in result {
-    not @chosen_groups.has(group)
-      and size >= 1
-      and size == @taxa.count(taxon => taxon.group == group)
-  }
-
-  var sizes = Map<Text, Int>()
-  for taxon in @taxa {
-    if not @chosen_groups.has(taxon.group) { sizes.increment(taxon.group) }
-  }
-
-  sizes
-}
-
-pub const thin_below: Grains = 100
-
-// A sample whose percentages rest on too few grains to be trusted.
-pub data ThinSample { depth: Depth, base: Grains }
-
-// Lists them from the top down.
-pub fn Percentages.thin_samples(self) -> List<ThinSample> {
-  claim every spectrum in @spectra {
-    result.has(ThinSample { depth: spectrum.depth, base: spectrum.base }) == (spectrum.base < 100)
-  }
-
-  claim every thin in result {
-    any spectrum in @spectra { spectrum.depth == thin.depth and spectrum.base == thin.base }
-  }
-
-  @spectra
-    .map(spectrum => ThinSample { depth: spectrum.depth, base: spectrum.base })
-    .filter(sample => sample.base < thin_below)
-}
