@@ -12,11 +12,11 @@ pub type Count = Grains where 0 <= it <= 1_000_000_000
 
 pub data Taxon { name: Text, group: Text }
 
-// `counts` is in the order of the core's taxa.
-pub data Sample { depth: Depth, counts: List<Count> }
+// `column` is where the file has it, counting from 0. `counts` is in the order of the core's taxa.
+pub data Sample { column: Int, depth: Depth, counts: List<Count> }
 
-// `samples` run from the top down, and `header_depths` has their depths in the file's order.
-pub data Core { taxa: List<Taxon>, samples: List<Sample>, header_depths: List<Depth> }
+// `samples` run from the top down.
+pub data Core { taxa: List<Taxon>, samples: List<Sample> }
   where samples.size >= 2,
     every sample in samples { sample.counts.size == taxa.size },
     every i in 1..samples.size { samples[i - 1].depth < samples[i].depth }
@@ -101,29 +101,25 @@ fn parse_taxa(rows: [Row]) -> List<Taxon> {
   taxa
 }
 
-// Whether a sample has exactly the depth and the counts that are written in one column.
-spec fn is_column(
-  sample: Sample,
-  header: Row,
-  rows: [Row],
-  column: Int,
-  separator: Separator,
-) -> Bool {
+// Whether a sample has exactly the depth and the counts that are written in its column.
+spec fn is_column(sample: Sample, header: Row, rows: [Row], separator: Separator) -> Bool {
   opaque
-  header.cells.get(column) is some(heading)
+  header.cells.get(sample.column) is some(heading)
     and is_depth_in(sample.depth, heading, separator)
     and sample.counts.size == rows.size
     and every i, row in rows {
-      row.cells.get(column) is some(cell) and is_count_in(sample.counts[i], cell)
+      row.cells.get(sample.column) is some(cell) and is_count_in(sample.counts[i], cell)
     }
 }
 
 fn parse_sample(header: Row, rows: [Row], column: Int, separator: Separator) -> Sample {
   require 0 <= column < header.cells.size, every row in rows { column < row.cells.size }
-  claim if succeeds { is_column(result, header, rows, column, separator) }
+  claim if succeeds {
+    result.column == column and is_column(result, header, rows, separator)
+  }
 
   depth = parse_depth(header, header.cells[column], separator)
-  Sample { depth, counts: rows.map(row => parse_count(row, row.cells[column])) }
+  Sample { column, depth, counts: rows.map(row => parse_count(row, row.cells[column])) }
 }
 
 pub fn parse(text: Str) -> Core {
@@ -135,15 +131,13 @@ pub fn parse(text: Str) -> Core {
 
   claim if succeeds and sheet.parse(text, layout) returns source {
     result.samples.size == source.header.cells.size - 2 and every sample in result.samples {
-      any column in 2..source.header.cells.size {
-        is_column(sample, source.header, source.rows, column, source.separator)
-      }
+      sample.column >= 2 and is_column(sample, source.header, source.rows, source.separator)
     }
   }
 
   claim if succeeds and sheet.parse(text, layout) returns source {
-    result.header_depths.size == source.header.cells.size - 2
-      and every i, depth in result.header_depths {
+    result.depths_in_file_order().size == source.header.cells.size - 2
+      and every i, depth in result.depths_in_file_order() {
         is_depth_in(depth, source.header.cells[i + 2], source.separator)
       }
   }
@@ -156,7 +150,7 @@ pub fn parse(text: Str) -> Core {
   for column in label_columns..header.cells.size {
     invariant samples.size == column - label_columns
     invariant every i, sample in samples {
-      is_column(sample, header, rows, i + label_columns, separator)
+      sample.column == i + label_columns and is_column(sample, header, rows, separator)
     }
 
     samples.push(parse_sample(header, rows, column, separator))
@@ -164,7 +158,7 @@ pub fn parse(text: Str) -> Core {
 
   if samples.size < 2 { fail header.mistake("a core needs at least two depths") }
 
-  header_depths = samples.map(sample => sample.depth)
+  spec unsorted = samples
   samples.sort_by(sample => sample.depth)
   for i in 1..samples.size {
     if samples[i - 1].depth == samples[i].depth {
@@ -172,7 +166,27 @@ pub fn parse(text: Str) -> Core {
     }
   }
 
-  Core { taxa, samples, header_depths }
+  core = Core { taxa, samples }
+  proof columns_undo_the_sort(core, unsorted)
+  core
+}
+
+pub fn Core.depths_in_file_order(self) -> List<Depth> {
+  @samples.map(sample => (sample.column, sample.depth)).sorted().map(((_, depth)) => depth)
+}
+
+proof fn columns_undo_the_sort(core: Core, unsorted: [Sample]) {
+  require is_permutation(core.samples, unsorted)
+  require every i in 1..unsorted.size { unsorted[i - 1].column < unsorted[i].column }
+
+  claim core.depths_in_file_order() == unsorted.map(sample => sample.depth)
+
+  permutation_map(core.samples, unsorted, sample => (sample.column, sample.depth))
+  permutation_sorted(
+    core.samples.map(sample => (sample.column, sample.depth)).sorted(),
+    unsorted.map(sample => (sample.column, sample.depth)),
+    (a, b) => a < b,
+  )
 }
 
 // Lists the groups in the order that the file first names them.

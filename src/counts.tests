@@ -2,8 +2,10 @@ test "depths are sorted with their counts, and a blank count is zero" {
   core = parse("Taxon,Group,20,0.125\nPinus,Trees,7.5,1\nPoaceae,Herbs,,4\nAlnus,TREES,2,0")
   expect core.taxa.map(taxon => taxon.name) == ["Pinus", "Poaceae", "Alnus"]
   expect core.groups() == ["Trees", "Herbs"]
-  expect core.samples
-    == [Sample { depth: 0.125, counts: [1, 4, 0] }, Sample { depth: 20, counts: [7.5, 0, 2] }]
+  expect core.samples == [
+    Sample { column: 3, depth: 0.125, counts: [1, 4, 0] },
+    Sample { column: 2, depth: 20, counts: [7.5, 0, 2] },
+  ]
 }
 
 data Column { depth: Depth, pine: Count, grass: Count }
@@ -34,9 +36,12 @@ test "any sound file is read back exactly, and is refused only for its depths" (
 
   core = parse(text)
   expect core.taxa.map(taxon => taxon.name) == ["Pinus, cf. P. mugo; broken", "Poaceae"]
-  expect core.samples == columns
-    .sorted_by(column => column.depth)
-    .map(column => Sample { depth: column.depth, counts: [column.pine, column.grass] })
+  samples = List.filled_by(columns.size, i => {
+    Sample { column: i + 2, depth: columns[i].depth, counts: [columns[i].pine, columns[i].grass] }
+  })
+
+  expect core.samples == samples.sorted_by(sample => sample.depth)
+  expect core.depths_in_file_order() == columns.map(column => column.depth)
 }
 
 // A spreadsheet may write a number with an exponent.

@@ -85,7 +85,7 @@ fn read_counts(
 ) -> (Percentages, List<Warning>) {
   claim if succeeds {
     any counts.parse returned core {
-      identical(result.1, warnings.find(result.0, core.header_depths))
+      identical(result.1, warnings.find(result.0, core.depths_in_file_order()))
     }
   }
 
@@ -94,7 +94,7 @@ fn read_counts(
     core = counts.parse(text)
     choice.check_names(core)
     percentages = Percentages(core, choose_groups(core, group_names))
-    (percentages, warnings.find(percentages, core.header_depths))
+    (percentages, warnings.find(percentages, core.depths_in_file_order()))
   } catch mistake {
     fail bad_input(file, mistake)
   }
