@@ -1,7 +1,6 @@
 // Puts the whole diagram together, from left to right.
 import ./axes
 import ./chronology
-import ./clustering { Tree }
 import ./curves { Group }
 import ./dates { Dating }
 import ./figure { Figure }
@@ -10,7 +9,7 @@ import ./percentages { Percentages }
 import ./silhouettes
 import ./summary
 import ./zonation
-import ./zones { Zone }
+import ./zones { Zoning }
 
 pub type Height = Int where 100 <= it <= 1_000_000
 
@@ -25,8 +24,7 @@ pub data Look {
 pub fn draw(
   percentages: Percentages,
   groups: [Group],
-  tree: Tree,
-  zones: [Zone],
+  zoning: Zoning,
   dating: Dating?,
   look: Look,
 ) -> Text {
@@ -37,6 +35,6 @@ pub fn draw(
   panels_left = figure.right
   if look.has_summary { summary.draw(edit figure, percentages, groups, look.scale) }
   silhouettes.draw(edit figure, percentages, groups, look.scale)
-  zonation.draw(edit figure, percentages, tree, zones, panels_left)
+  zonation.draw(edit figure, percentages, zoning, panels_left)
   figure.into_svg(look.title)
 }

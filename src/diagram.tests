@@ -6,7 +6,6 @@ import ./measure {
   number_in, plots, shapes, side_marks, side_span, summary_bands, texts, widths,
 }
 import ./panels
-import ./zones { broken_stick_count, cut, gather }
 
 const pond = """
   taxon,group,0,10,30,50
@@ -24,25 +23,31 @@ const look = Look {
   scale: Scale { pixels_per_percent: 2, rare_below: 5, magnification: 10 },
 }
 
-fn all_curves(percentages: Percentages) -> List<Group> {
-  curves.arrange(percentages, percentages.taxa.map(_ => true))
+const summary_look = Look { ..look, has_summary: true }
+
+fn read_core(text: Str, base: [Text] = ["Trees", "Herbs"]) -> Percentages {
+  Percentages(counts.parse(text), base)
 }
 
-fn plain_zones(percentages: Percentages, tree: Tree, zone_count: Int) -> List<Zone> {
-  gather(percentages, cut(tree, zone_count), allows_subzones: false)
+// Every taxon gets its own curve, unless `hidden` has its name.
+fn draw_core(
+  percentages: Percentages,
+  any_look: Look = look,
+  piece_count: Int? = 1,
+  dating: Dating? = none,
+  hidden: [Text] = [],
+) -> Text {
+  groups = curves.arrange(percentages, percentages.taxa.map(taxon => not hidden.has(taxon.name)))
+  zoning = Zoning(percentages, piece_count, allows_subzones: false)
+  draw(percentages, groups, zoning, dating, any_look)
 }
 
-fn draw_pond(zone_count: Int = 2, text: Str = pond, dating: Dating? = none) -> Text {
-  percentages = Percentages(counts.parse(text), ["Trees", "Herbs"])
-  tree = Tree(percentages)
-  draw(
-    percentages,
-    all_curves(percentages),
-    tree,
-    plain_zones(percentages, tree, zone_count),
-    dating,
-    look,
-  )
+fn draw_pond(piece_count: Int = 2, dating: Dating? = none, hidden: [Text] = []) -> Text {
+  draw_core(read_core(pond), look, piece_count, dating, hidden)
+}
+
+fn draw_dated_pond(rows: Str, rejected: [Text] = []) -> Text {
+  draw_pond(dating: Dating(dates.parse("label,depth,age\n{rows.replace(" ", "\n")}"), rejected))
 }
 
 test "every silhouette has the same width per percent, at its samples' depths" {
@@ -72,7 +77,7 @@ test "names are slanted and escaped" {
 
 test "a long slanted name isn't cut off" {
   // It's outside the base count, or it would name the zone and widen the diagram that way.
-  image = draw_pond(1, "taxon,group,1,2\nPinus,Trees,1,1\n{"n".repeat(200)},Aquatics,1,1")
+  image = draw_core(read_core("taxon,group,1,2\nPinus,Trees,1,1\n{"n".repeat(200)},Aquatics,1,1"))
   [left, top, width, _] = attribute(image, "viewBox").words().map(word => number_in(word))
     else panic("a viewBox has four numbers")
 
@@ -120,7 +125,9 @@ test "each percent axis is numbered from its own silhouette's baseline" {
 }
 
 fn depth_ticks(top: Str, bottom: Str) -> Text {
-  marks_text(side_marks(draw_pond(1, "taxon,group,{top},{bottom}\nPinus,Trees,1,1"), "depth"))
+  marks_text(
+    side_marks(draw_core(read_core("taxon,group,{top},{bottom}\nPinus,Trees,1,1")), "depth")
+  )
 }
 
 test depth_ticks {
@@ -158,7 +165,7 @@ test "the tree joins each pair of samples, and then the two pairs" {
 
 test "each merge can be read off the tree's axis as the sum of squares so far" {
   // The square roots are (0.6, 0.8), (0.8, 0.6) and (0, 1), so the sums are 0.04 and then 1.28 / 3.
-  image = draw_pond(1, "taxon,group,1,2,3\nPinus,Trees,36,64,0\nPoaceae,Herbs,64,36,7")
+  image = draw_core(read_core("taxon,group,1,2,3\nPinus,Trees,36,64,0\nPoaceae,Herbs,64,36,7"))
   [first, last] = shapes(image, "branch") else panic("three samples have two merges")
   left = first[0].x
   expect (widths(first), widths(last)) == ([18.75, 18.75], [181.25, 181.25])
@@ -168,13 +175,9 @@ test "each merge can be read off the tree's axis as the sum of squares so far" {
 }
 
 test "identical samples have a flat tree" {
-  [branch] =
-    shapes(draw_pond(1, "taxon,group,1,2\nPinus,Trees,5,9"), "branch") else panic("one merge")
+  [branch] = shapes(draw_core(read_core("taxon,group,1,2\nPinus,Trees,5,9")), "branch")
+    else panic("one merge")
   expect branch.all(point => point.x == branch[0].x)
-}
-
-fn draw_dated_pond(rows: Str, rejected: [Text] = []) -> Text {
-  draw_pond(dating: Dating(dates.parse("label,depth,age\n{rows.replace(" ", "\n")}"), rejected))
 }
 
 fn age_ticks(image: Str) -> Text { marks_text(side_marks(image, "age")) }
@@ -291,7 +294,6 @@ test "any core can be drawn, with any dates and any look" (
   any_look: Look,
 ) {
   percentages = percentages_of(rest + [first]) else return
-  tree = Tree(percentages)
 
   depths = Set.of(dated_depths).keys().sorted()
   years = if is_in_order { ages.sorted() } else { ages }
@@ -303,14 +305,7 @@ test "any core can be drawn, with any dates and any look" (
 
   dating: Dating? = if layers.size >= 2 { Dating(layers, []) } else { none }
 
-  image = draw(
-    percentages,
-    all_curves(percentages),
-    tree,
-    plain_zones(percentages, tree, broken_stick_count(tree)),
-    dating,
-    any_look,
-  )
+  image = draw_core(percentages, any_look, piece_count: none, dating: dating)
   expect_clear_numbers(image)
 
   [left, top, width, height] = attribute(image, "viewBox")
@@ -326,24 +321,12 @@ test "any core can be drawn, with any dates and any look" (
   }
 }
 
-fn draw_undated(percentages: Percentages, any_look: Look) -> Text {
-  tree = Tree(percentages)
-  draw(
-    percentages,
-    all_curves(percentages),
-    tree,
-    plain_zones(percentages, tree, 1),
-    none,
-    any_look,
-  )
-}
-
 test "at any scale, the silhouettes, outlines and percent axes all keep to it" (
   levels: [Level; 3],
   scale: Scale,
 ) {
   percentages = percentages_of(levels) else return
-  image = draw_undated(percentages, Look { ..look, scale })
+  image = draw_core(percentages, Look { ..look, scale })
   per_percent = F64(scale.pixels_per_percent)
   drawn = plots(image)
   expect drawn.map(plot => plot.name) == ["Pinus", "Tilia", "Typha"]
@@ -375,7 +358,7 @@ test "at any scale, the silhouettes, outlines and percent axes all keep to it" (
 // Expects that a reader who interpolates between the depth axis's numbers finds each sample's
 // depth.
 fn expect_readable_depths(percentages: Percentages, height: Height) {
-  image = draw_undated(percentages, Look { ..look, height })
+  image = draw_core(percentages, Look { ..look, height })
   depths = percentages.spectra.map(spectrum => spectrum.depth)
   shape = shapes(image, "silhouette")[0]
   expect (shape[0].y, shape[shape.size - 1].y) == (0.0, F64(height))
@@ -416,11 +399,13 @@ test "a short depth axis has two numbers, and a very fine one has only real dept
 test "the numbers under a bloom of algae don't run together" {
   core = counts.parse("taxon,group,1,2\nPinus,Trees,300,300\nPediastrum,Algae,4500,10")
   scale = Scale { ..look.scale, pixels_per_percent: each(0.1, 1) }
-  expect_clear_numbers(draw_undated(Percentages(core, ["Trees"]), Look { ..look, scale }))
+  expect_clear_numbers(draw_core(Percentages(core, ["Trees"]), Look { ..look, scale }))
 }
 
 test "the numbers under the tree of nearly equal samples don't run together" {
-  expect_clear_numbers(draw_pond(1, "taxon,group,1,2\nPinus,Trees,700,701\nPoaceae,Herbs,1,1"))
+  expect_clear_numbers(
+    draw_core(read_core("taxon,group,1,2\nPinus,Trees,700,701\nPoaceae,Herbs,1,1"))
+  )
 }
 
 // Scales of a few tenths leave the least room, so they're tried as often as all the others.
@@ -437,15 +422,15 @@ test "at any scale, every percent axis has a number, and no number runs into ano
 ) {
   rows = List.filled_by(others.size, i => "Alga {i},Algae,{others[i]},0").join("\n")
   core = counts.parse("taxon,group,1,2\nPinus,In,{pine},{Int(pine) + 1}\nTilia,In,1,1\n{rows}")
-  image = draw_undated(Percentages(core, ["In"]), Look { ..look, scale: tight_or_any(scale) })
+  image = draw_core(Percentages(core, ["In"]), Look { ..look, scale: tight_or_any(scale) })
   expect_clear_numbers(image)
   expect plots(image).all(plot => not bottom_marks(image, plot.left, plot.right).is_empty())
 }
 
 test "a narrow panel's axis has a number" {
   // Tilia stays at 1%, so even its outline is short of the first round number.
-  image = draw_undated(
-    Percentages(counts.parse("taxon,group,1,2\nPinus,Trees,99,99\nTilia,Trees,1,1"), ["Trees"]),
+  image = draw_core(
+    read_core("taxon,group,1,2\nPinus,Trees,99,99\nTilia,Trees,1,1", ["Trees"]),
     Look { ..look, scale: Scale { ..look.scale, magnification: 5 } },
   )
   tilia = plots(image)[1]
@@ -454,7 +439,7 @@ test "a narrow panel's axis has a number" {
 
 test "at the smallest scale, every percent axis still has a number" {
   scale = Scale { ..look.scale, pixels_per_percent: 0.1 }
-  image = draw_undated(Percentages(counts.parse(pond), ["Trees", "Herbs"]), Look { ..look, scale })
+  image = draw_core(read_core(pond), Look { ..look, scale })
   expect plots(image).map(plot => marks_text(bottom_marks(image, plot.left, plot.right)))
     == ["90@9", "20@2", "90@9", "150@15"]
 }
@@ -467,15 +452,8 @@ test "an age axis that misses the round numbers is numbered at its ends" {
   expect age_ticks(draw_dated_pond("a,-10,777 b,60,777")) == "777@0 777@500"
 }
 
-fn draw_pond_without(names: [Text], any_look: Look = look) -> Text {
-  percentages = Percentages(counts.parse(pond), ["Trees", "Herbs"])
-  groups = curves.arrange(percentages, percentages.taxa.map(taxon => not names.has(taxon.name)))
-  tree = Tree(percentages)
-  draw(percentages, groups, tree, plain_zones(percentages, tree, 2), none, any_look)
-}
-
 test "a pool is drawn like a taxon, at the end of its group's bar" {
-  expect plots(draw_pond_without(["Tilia", "Typha"]))
+  expect plots(draw_pond(hidden: ["Tilia", "Typha"]))
       .map(plot => "{plot.name} {plot.silhouette} {plot.outline}")
     == [
       "Pinus [180, 156, 40, 18] []",
@@ -483,24 +461,23 @@ test "a pool is drawn like a taxon, at the end of its group's bar" {
       "Poaceae &lt;40 µm [20, 40, 160, 180] []",
     ]
 
-  image = draw_pond_without(["Pinus"])
+  image = draw_pond(hidden: ["Pinus"])
   pool = plots(image)[1]
   expect (pool.name, pool.right) == ("Other Trees (1 taxon)", shapes(image, "group-bar")[0][1].x)
 }
 
 test "the captions count the curves, and explain only what's drawn" {
-  expect labels(draw_pond_without(["Tilia", "Typha"]), "caption")[1..] == [
+  expect labels(draw_pond(hidden: ["Tilia", "Typha"]), "caption")[1..] == [
     "2 of 4 taxa have their own curves.",
     "Pale outlines are magnified ×10, for taxa that stay below 5%.",
   ]
-  expect labels(draw_pond_without(["Pinus", "Tilia"]), "caption")[1..]
+  expect labels(draw_pond(hidden: ["Pinus", "Tilia"]), "caption")[1..]
     == ["2 of 4 taxa have their own curves.", "* Not part of the base count."]
 }
 
-const summary_look = Look { ..look, has_summary: true }
-
 test "the summary stacks whole groups before the first silhouette, and zone lines cross it" {
-  image = draw_pond_without([each("", "Pinus", "Tilia")], summary_look)
+  name = each("", "Pinus", "Tilia")
+  image = draw_core(read_core(pond), summary_look, piece_count: 2, hidden: [name])
   [trees, herbs] = summary_bands(image) else panic("two groups are in the base count")
   left = trees.left[0].x
   expect [trees.left, trees.right, herbs.left, herbs.right].map(
@@ -528,7 +505,7 @@ test "the key names each band in its group's color, and is clear of other text" 
   rows = names.map(name => "{name},{name},1,2").join("\n")
   core = counts.parse("taxon,group,1,2\nTypha,Aquatics,1,1\n{rows}")
   scale = Scale { ..look.scale, pixels_per_percent: each(0.1, 2) }
-  image = draw_undated(Percentages(core, names), Look { ..summary_look, scale })
+  image = draw_core(Percentages(core, names), Look { ..summary_look, scale })
 
   group_colors = colors(image, "group-bar")
   expect colors(image, "summary-band") == group_colors[..names.size]

@@ -3,7 +3,6 @@ import cli
 import io
 import system
 import ./choice { Choice, Minimum }
-import ./clustering { Tree }
 import ./counts
 import ./curves
 import ./dates { Dating }
@@ -13,10 +12,10 @@ import ./percentages { Percentages, choose_groups }
 import ./sheet { Mistake }
 import ./tables
 import ./warnings { Warning }
-import ./zones
+import ./zones { Zoning }
 
 type GroupNames = List<Text> where it.size > 0, "choose at least one group"
-type ZoneCount = Int where it >= 1
+type PieceCount = Int where it >= 1
 pub type Product = diagram | percentages | zones | curves
 
 // Draws a pollen percentage diagram, with zones of similar vegetation.
@@ -25,7 +24,7 @@ data Options {
   sum: GroupNames,  // a group that enters the base count
   dates: cli.File?,  // CSV with the columns label, depth and age
   reject: List<Text>,  // a date to leave out of the ages
-  zones: ZoneCount?,  // how many zones or subzones, instead of using the broken-stick test
+  zones: PieceCount?,  // how many zones or subzones, instead of using the broken-stick test
   subzones: Bool,  // letter neighbors that share a name as the subzones of one zone
   min: Minimum = 0,  // the percentage that a taxon must reach to get its own curve
   show: List<Text>,  // a taxon that gets its own curve, despite --min and --hide-group
@@ -59,12 +58,14 @@ fn Options.choice(self) -> Choice {
   Choice { shown: @show, hidden: @hide, hidden_groups: @hide_group, minimum: @min }
 }
 
+fn Options.zoning(self, percentages: Percentages) -> Zoning {
+  Zoning(percentages, piece_count: @zones, allows_subzones: @subzones)
+}
+
 fn Options.look(self) -> Look {
   scale = Scale { pixels_per_percent: @scale, rare_below: @rare, magnification: @magnify }
   Look { title: @title, age_unit: @age_unit, height: @height, scale, has_summary: @summary }
 }
-
-data BadInput { message: Text }
 
 table Failure    | exit_code: u8 {
   bad_input      | 1
@@ -72,9 +73,14 @@ table Failure    | exit_code: u8 {
   reversed_dates | 3
 }
 
-fn bad_input(file: cli.File, mistake: Mistake) -> BadInput {
+// Why a run makes nothing.
+data Refusal { failure: Failure, message: Text }
+
+fn Refusal.of_command(message: Str) -> Refusal { Refusal { failure: :bad_command, message } }
+
+fn Refusal.of_file(file: cli.File, mistake: Mistake) -> Refusal {
   place = if mistake.line is some(line) { "{file.text()}:{line}" } else { "{file.text()}" }
-  BadInput { message: "{place}: {mistake.message}" }
+  Refusal { failure: :bad_input, message: "{place}: {mistake.message}" }
 }
 
 // The warnings are returned and not printed, since a run that's refused later gives none.
@@ -96,13 +102,13 @@ fn read_counts(
     percentages = Percentages(core, choose_groups(core, group_names))
     (percentages, warnings.find(percentages, core.depths_in_file_order()))
   } catch mistake {
-    fail bad_input(file, mistake)
+    fail Refusal.of_file(file, mistake)
   }
 }
 
 fn read_dating(file: cli.File, rejected_labels: [Text]) -> Dating {
   text = io.read_text(file.path())
-  Dating(dates.parse(text), rejected_labels) catch mistake { fail bad_input(file, mistake) }
+  Dating(dates.parse(text), rejected_labels) catch mistake { fail Refusal.of_file(file, mistake) }
 }
 
 fn warn(found: [Warning]) {
@@ -144,6 +150,33 @@ fn would_overwrite_input(options: Options) -> Bool {
     or (options.dates is some(file) and io.is_same_file(out.path(), file.path()))
 }
 
+// Refuses the options that are wrong whatever the files hold.
+fn check_options(options: Options) {
+  if would_overwrite_input(options) { fail Refusal.of_command("--out names an input file") }
+  if options.choice().contradiction() is some(name) {
+    fail Refusal.of_command("\"{name}\" is given to both --show and --hide")
+  }
+}
+
+fn check_piece_count(piece_count: PieceCount?, sample_count: Int) {
+  if piece_count is some(count) and count > sample_count {
+    fail Refusal.of_command("can't make {count} zones from {sample_count} samples")
+  }
+}
+
+// Finding the zones is slow, so only the products that show them do it.
+fn make_product(options: Options, percentages: Percentages, dating: Dating?) -> Text {
+  ages = dating?.age_model()
+  groups = curves.arrange(percentages, options.choice().decide(percentages))
+  match options.make {
+    :diagram =>
+      diagram.draw(percentages, groups, options.zoning(percentages), dating, options.look())
+    :percentages => tables.percentage_table(percentages, ages)
+    :zones => tables.zone_table(percentages, options.zoning(percentages).zones, ages)
+    :curves => tables.curve_table(percentages, curves.all_drawn(groups, options.summary), ages)
+  }
+}
+
 fn run(options: Options) -> u8 {
   // Nothing is printed or saved until the files have been read without a mistake, and any reversed
   // dates have been flagged.
@@ -165,37 +198,14 @@ fn run(options: Options) -> u8 {
     if dating.outcome is :reversed(_) { fails or result != 0 }
   }
 
-  if would_overwrite_input(options) { return report(:bad_command, "--out names an input file") }
-
-  choice = options.choice()
-  if choice.contradiction() is some(name) {
-    return report(:bad_command, "\"{name}\" is given to both --show and --hide")
-  }
-
-  (percentages, counts_warnings) = read_counts(options.counts, options.sum, choice)
+  check_options(options)
+  (percentages, counts_warnings) = read_counts(options.counts, options.sum, options.choice())
   dating = options.dates.map(file => read_dating(file, options.reject))
-  tree = Tree(percentages)
-  piece_count = options.zones else zones.broken_stick_count(tree)
-  if piece_count > tree.sample_count() {
-    return report(:bad_command, "can't make {piece_count} zones from {tree.sample_count()} samples")
-  }
+  check_piece_count(options.zones, percentages.spectra.size)
 
-  pieces = zones.cut(tree, piece_count)
   warn(counts_warnings)
   exit_code = flag_reversals(dating)
-  ages = dating?.age_model()
-  groups = curves.arrange(percentages, choice.decide(percentages))
-  output = match options.make {
-    :diagram => {
-      core_zones = zones.gather(percentages, pieces, options.subzones)
-      diagram.draw(percentages, groups, tree, core_zones, dating, options.look())
-    }
-    :percentages => tables.percentage_table(percentages, ages)
-    :zones =>
-      tables.zone_table(percentages, zones.gather(percentages, pieces, options.subzones), ages)
-    :curves => tables.curve_table(percentages, curves.all_drawn(groups, options.summary), ages)
-  }
-
+  output = make_product(options, percentages, dating)
   io.save_or_print(options.out?.path(), add => add(output))
   exit_code
 }
@@ -204,7 +214,7 @@ pub fn main() -> u8 {
   options = cli.read<Options>("pollen") catch e { return cli.report(e) }
   run(options) catch e {
     match e {
-      BadInput(bad) => report(:bad_input, bad.message)
+      Refusal(refusal) => report(refusal.failure, refusal.message)
       io.Error(error) => report(:bad_command, "{error.unquoted()}")
     }
   }

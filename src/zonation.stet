@@ -4,7 +4,7 @@ import ./figure { Figure, Label, tick_length, ticks, uncrowded, width_of }
 import ./numbering { piece_code }
 import ./percentages { Percentages }
 import ./svg { Point }
-import ./zones { Zone }
+import ./zones { Zone, Zoning }
 
 const padding = 8.0
 const tree_width = 200.0
@@ -91,13 +91,8 @@ fn draw_tree(edit figure: Figure, left: F64, tree: Tree, levels: [F64]) {
 }
 
 // A zone line lies halfway between two samples, and runs from `lines_from` to the zones' names.
-pub fn draw(
-  edit figure: Figure,
-  percentages: Percentages,
-  tree: Tree,
-  zones: [Zone],
-  lines_from: F64,
-) {
+pub fn draw(edit figure: Figure, percentages: Percentages, zoning: Zoning, lines_from: F64) {
+  Zoning { tree, zones } = zoning
   levels = percentages.spectra.map(spectrum => figure.y(F64(spectrum.depth)))
   midpoints = List.filled_by(levels.size - 1, i => (levels[i] + levels[i + 1]) / 2.0)
   edges = [0.0] + midpoints + [figure.height]  // Sample i is between edges i and i + 1.

@@ -9,6 +9,16 @@ pub data Piece { start: Int, end: Int }
 // Its pieces run from the top down. If there are several, they're its subzones.
 pub data Zone { name: Text, pieces: List<Piece> } where pieces.size > 0
 
+// A core's zones, from the top down, and the tree that they were cut from.
+pub data Zoning { tree: Tree, zones: List<Zone> }
+
+// With no `piece_count`, the broken stick chooses one.
+pub fn Zoning.new(percentages: Percentages, piece_count: Int?, allows_subzones: Bool) -> Zoning {
+  tree = Tree(percentages)
+  pieces = cut(tree, piece_count else broken_stick_count(tree))
+  Zoning { tree, zones: gather(percentages, pieces, allows_subzones) }
+}
+
 pub fn Zone.start(self) -> Int { @pieces[0].start }
 
 pub fn Zone.end(self) -> Int { @pieces[@pieces.size - 1].end }
@@ -56,7 +66,7 @@ spec fn are_clusters(pieces: [Piece], merges: [Merge]) -> Bool {
 }
 
 // Returns the clusters as they were when `piece_count` of them were left, from the top down.
-pub fn cut(tree: Tree, piece_count: Int) -> List<Piece> {
+fn cut(tree: Tree, piece_count: Int) -> List<Piece> {
   require 1 <= piece_count <= tree.sample_count()
   claim result.size == piece_count
   claim divides_core(result, tree.sample_count())
@@ -87,7 +97,7 @@ spec fn are_unbroken(zones: [Zone], sample_count: Int) -> Bool {
 
 // Makes a zone of each piece, or with subzones, of each run of pieces that share a name. A name
 // that comes back after another starts a new zone, since a zone has to be unbroken.
-pub fn gather(percentages: Percentages, pieces: [Piece], allows_subzones: Bool) -> List<Zone> {
+fn gather(percentages: Percentages, pieces: [Piece], allows_subzones: Bool) -> List<Zone> {
   // No piece is lost, changed or moved, and each has its zone's name.
   claim result.flat_map(zone => zone.pieces) == pieces
   claim every zone in result {
@@ -128,7 +138,7 @@ pub fn gather(percentages: Percentages, pieces: [Piece], allows_subzones: Bool) 
 // broken at random (Bennett 1996). Returns the number of pieces that's furthest ahead of the stick.
 // Stopping at the first merge that falls short would often find one piece where vegetation changes
 // and then comes back, since it takes two cuts to show that.
-pub fn broken_stick_count(tree: Tree) -> Int {
+fn broken_stick_count(tree: Tree) -> Int {
   claim 1 <= result <= tree.sample_count()
 
   part_count = tree.merges.size
