@@ -1,7 +1,7 @@
 // Draws the scales down the left of the diagram.
-import ./counts { Centimeters, depth_text }
 import ./dates { AgeModel }
 import ./figure { Figure, Label, tick_length, ticks, uncrowded, width_of }
+import ./quantities { Centimeters, depth_text }
 import ./svg
 
 const tick_spacing = 30.0  // The least distance between ticks, where they're evenly spaced.

@@ -1,14 +1,8 @@
 // The lab's counts: a row for each taxon (a type of plant), and a column for each depth.
 import csv { Separator }
 import unicode
-import ./sheet { Mistake, Row, is_doubtful }
-
-pub type Centimeters = Decimal(3)
-pub type Grains = Decimal(2)  // A broken grain is counted as a fraction.
-
-// These ranges are far beyond any real core. They keep the exact arithmetic from overflowing.
-pub type Depth = Centimeters where -1_000_000_000 <= it <= 1_000_000_000
-pub type Count = Grains where 0 <= it <= 1_000_000_000
+import ./quantities { Count, Depth, depth_text, is_count_in, is_depth_in, parse_count, parse_depth }
+import ./sheet { Mistake, Row }
 
 pub data Taxon { name: Text, group: Text }
 
@@ -28,47 +22,8 @@ const layout = sheet.Layout {
 
 const label_columns = 2  // The taxon and its group come before the depths.
 
-pub fn depth_text(depth: Centimeters) -> Text { depth.text().without_trailing_zeros() }
-
-pub fn grains_text(grains: Grains) -> Text { grains.text().without_trailing_zeros() }
-
 pub fn taxa_text(count: Int) -> Text {
   if count == 1 { "1 taxon" } else { "{count} taxa" }
-}
-
-// `decimal` says how to write the cell if its point is a decimal point.
-fn doubtful_number(row: Row, cell: Str, decimal: Str) -> Mistake {
-  advice = "write {cell.replace(".", "")} if it does, and otherwise {decimal}"
-  row.mistake("\"{cell}\" is doubtful, since the point may mark thousands: {advice}")
-}
-
-pub spec fn is_depth_in(depth: Depth, cell: Str, separator: Separator) -> Bool {
-  Centimeters.read(cell) == depth and not (separator == ';' and is_doubtful(cell))
-}
-
-pub fn parse_depth(row: Row, cell: Str, separator: Separator) -> Depth {
-  claim if succeeds { is_depth_in(result, cell, separator) }
-
-  // Spreadsheets put semicolons between cells in the countries where a point marks thousands.
-  if separator == ';' and is_doubtful(cell) { fail doubtful_number(row, cell, "{cell}0") }
-  if Centimeters.read(cell) is some(number) and Depth.of(number) is some(depth) { return depth }
-  fail row.mistake("\"{cell}\" isn't a depth: expected up to a billion cm, to at most 3 places")
-}
-
-spec fn is_count_in(count: Count, cell: Str) -> Bool {
-  if cell.is_empty() { count == 0 } else { Grains.read(cell) == count and not is_doubtful(cell) }
-}
-
-fn parse_count(row: Row, cell: Str) -> Count {
-  claim if succeeds { is_count_in(result, cell) }
-
-  if cell.is_empty() { return 0 }
-  if is_doubtful(cell) {
-    fail doubtful_number(row, cell, "at most 2 places, as in {cell[..cell.size - 1]}")
-  }
-
-  if Grains.read(cell) is some(number) and Count.of(number) is some(count) { return count }
-  fail row.mistake("\"{cell}\" isn't a count: expected 0 to a billion, to at most 2 places")
 }
 
 // Names of taxa and groups are compared by this key. It ignores case, and takes any run of white

@@ -1,5 +1,5 @@
 // The dated layers, and the ages that follow from them.
-import ./counts { Depth, depth_text, parse_depth }
+import ./quantities { Depth, depth_text, is_depth_in, parse_depth }
 import ./sheet { Mistake, Row }
 
 // Years before some fixed time, usually 1950, so the top of a core may have a negative age.
@@ -173,7 +173,7 @@ pub fn parse(text: Str) -> List<Date> {
     result.size == source.rows.size and every i, row in source.rows {
       row.cells.size >= 3
         and result[i].label == row.cells[0]
-        and counts.is_depth_in(result[i].depth, row.cells[1], source.separator)
+        and is_depth_in(result[i].depth, row.cells[1], source.separator)
         and row.cells[2].to_int() == result[i].age
     }
   }

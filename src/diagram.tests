@@ -6,6 +6,7 @@ import ./measure {
   number_in, plots, shapes, side_marks, side_span, summary_bands, texts, widths,
 }
 import ./panels
+import ./quantities { Centimeters, Count, Depth }
 
 const pond = """
   taxon,group,0,10,30,50
@@ -212,7 +213,7 @@ test "a date that's too close to another for a label still has its marker" {
   expect shapes(image, "flagged-marker").map(marker => marker[0].y) == [105.0, 100.0]
 }
 
-type NearPond = counts.Centimeters where -20 <= it <= 70
+type NearPond = Centimeters where -20 <= it <= 70
 
 test "with any dates in order, the age ticks are on the line between them" (
   some_depths: [NearPond; 4],
@@ -269,7 +270,7 @@ test "an age axis runs as far as the dates and the samples both reach, and can b
   expect is_drawn_as(start, top, 500.0) and is_drawn_as(end, bottom, 500.0)
 }
 
-data Level { depth: counts.Depth, pine: counts.Count, cattail: counts.Count }
+data Level { depth: Depth, pine: Count, cattail: Count }
 
 fn percentages_of(take levels: List<Level>) -> Percentages? {
   levels.sort_by(level => level.depth)
@@ -288,7 +289,7 @@ fn percentages_of(take levels: List<Level>) -> Percentages? {
 test "any core can be drawn, with any dates and any look" (
   first: Level,
   rest: List<Level>,
-  dated_depths: List<counts.Depth>,
+  dated_depths: List<Depth>,
   ages: List<dates.Age>,
   is_in_order: Bool,
   any_look: Look,
@@ -365,10 +366,10 @@ fn expect_readable_depths(percentages: Percentages, height: Height) {
 
   marks = side_marks(image, "depth")
   expect marks.size >= 2
-  var places = List<(counts.Centimeters, F64)>()
+  var places = List<(Centimeters, F64)>()
   for i, depth in depths { places.push((depth, shape[i + 1].y)) }
   for mark in marks {
-    depth = counts.Centimeters.read(mark.label) else panic("each number on the axis is a depth")
+    depth = Centimeters.read(mark.label) else panic("each number on the axis is a depth")
     places.push((depth, mark.at))
   }
 

@@ -1,7 +1,7 @@
 // A drawing that grows to the right, one column at a time. All its columns share one depth scale,
 // on which the top of the core is at y = 0.
 import markup
-import ./counts { Depth }
+import ./quantities { Depth }
 import ./svg { Point }
 
 const margin = 24.0

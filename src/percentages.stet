@@ -1,5 +1,6 @@
 // Turns counts into percentages of each sample's base count, which labs call the pollen sum.
-import ./counts { Core, Count, Depth, Grains, Taxon, depth_text, name_key }
+import ./counts { Core, Taxon, name_key }
+import ./quantities { Count, Depth, Grains, depth_text }
 import ./sheet { Mistake }
 
 pub type Percent = Decimal(4)

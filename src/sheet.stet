@@ -21,17 +21,6 @@ fn Layout.fits(self, header: [Text]) -> Bool {
   header.first_items(@columns.size).map(cell => cell.lower_ascii()) == @columns
 }
 
-// Whether the point in a number may mark thousands, as in 1.200.
-pub fn is_doubtful(cell: Str) -> Bool {
-  start = if cell.starts_with("+") or cell.starts_with("-") { 1 } else { 0 }
-  point = cell.size - 4
-  1 <= point - start <= 3
-    and cell[start] != '0'
-    and cell[point] == '.'
-    and cell.bytes[start..point].all(byte => byte.is_digit())
-    and cell.bytes[point + 1..].all(byte => byte.is_digit())
-}
-
 const open_quote = "a quote isn't closed on its line, and a cell can't hold a line break"
 const separators: List<csv.Separator> = [',', ';', '\t', '|']
 

@@ -1,10 +1,10 @@
 // The numbers behind the diagram, as CSV.
 import csv
-import ./counts { Depth, depth_text, grains_text }
 import ./curves { Curve }
 import ./dates { AgeModel }
 import ./numbering { piece_code }
 import ./percentages { Percent, Percentages, Spectrum }
+import ./quantities { Depth, depth_text, grains_text }
 import ./zones { Zone }
 
 fn percent_text(percent: Percent) -> Text {

@@ -1,5 +1,6 @@
 // Finds what's suspicious in a counts file that's accepted. A warning changes no output.
-import ./counts { Depth, Grains, depth_text, grains_text, taxa_text }
+import ./counts { taxa_text }
+import ./quantities { Depth, Grains, depth_text, grains_text }
 import ./percentages { Percentages, Spectrum }
 
 pub type Warning =
