@@ -25,6 +25,17 @@ test "a header that only looks right without its quotes or its empty cells is re
     and message == layout.complaint
 }
 
+test "a wrong header is reported before a later line, unless it showed the separator" {
+  expect parse("a,c\n1,\"2", layout) fails Mistake { line: 1, message }
+    and message == layout.complaint
+  expect parse("a,,b\n1,\"2", layout) fails Mistake { line: 2, message } and message == open_quote
+}
+
+test "a stray quote in a row, or a CR outside quotes, isn't called a line break" {
+  row = each("1,5\" twig", "1,2\r3,4", "1,2\r")
+  expect parse("a,b\n{row}", layout) fails Mistake { line: 2, message } and message != open_quote
+}
+
 test "tabs inside quotes aren't taken for cells, and don't hide a line break" {
   name = "dry\t\t\t\therbs"
   expect parse("a,b\nRumex,\"{name}\"", layout).rows[0].cells == ["Rumex", name]
