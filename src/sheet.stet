@@ -1,6 +1,7 @@
 // What the counts file and the dates file have in common: rows of cells, saved from a spreadsheet.
 import csv
 import unicode
+import ./separators
 
 // Something that the lab has to mend. `line` is none if no single line is at fault.
 pub data Mistake { line: Int? = none, message: Text }
@@ -12,58 +13,55 @@ pub data Sheet { header: Row, rows: List<Row>, separator: csv.Separator }
 // The columns that a file's header has to begin with, and the message for one that doesn't.
 pub data Layout { columns: List<Text>, complaint: Text }
 
+const line_break_complaint = "a quote isn't closed on its line, and a cell can't hold a line break"
+
 pub fn Row.mistake(self, message: Str) -> Mistake { Mistake { line: @line, message } }
 
 fn Row.is_blank(self) -> Bool { @cells.all(cell => cell.is_empty()) }
 
-// Whether a header begins with the required columns, in any case.
-fn Layout.fits(self, header: [Text]) -> Bool {
-  header.first_items(@columns.size).map(cell => cell.lower_ascii()) == @columns
-}
-
-const open_quote = "a quote isn't closed on its line, and a cell can't hold a line break"
-const separators: List<csv.Separator> = [',', ';', '\t', '|']
-
-// A spreadsheet may save an empty row as separators and quotes.
-fn is_filler(char: Char) -> Bool {
-  char.is_space() or char == '"' or separators.any(separator => Char(separator) == char)
-}
-
-// Ignores quotes, so that a mistake in a later cell can't hide the first columns. A tab between
-// quotes can then leave an empty cell, so those are dropped.
-fn rough_cells(line: Str, separator: csv.Separator) -> List<Text> {
-  unquoted = line.replace("\"", "")
-  cells: List<Text> = unquoted.split(separator).map(cell => copy unicode.trim(cell))
-  cells.filter(cell => not cell.is_empty())
-}
-
-// Finds the separator with which the header begins with the required columns.
 fn separator_of(lines: [Str], layout: Layout) -> csv.Separator {
-  at = lines.find_where(line => not line.chars.all(is_filler))
-    else fail Mistake { message: "the file is empty" }
+  at = lines.find_where(separators.has_words) else fail Mistake { message: "the file is empty" }
 
-  // In a file whose lines end in CR, that's the mistake to report.
+  // Stopping at a CR lets a file whose lines end in one be refused for that, and not for its
+  // header.
   (header, _) = lines[at].cut('\r')
-  for separator in separators {
-    if layout.fits(rough_cells(header, separator)) { return separator }
+  if separators.between(layout.columns, header) is some(separator) { return separator }
+
+  // If a quote is left open, the missing columns may be after the line break.
+  is_cut_short = header.count("\"") % 2 == 1
+  fail Mistake {
+    line: at + 1,
+    message: if is_cut_short { line_break_complaint } else { layout.complaint },
+  }
+}
+
+// Returns the trimmed cells, or none if one holds a line break. That's an LF if a quote is still
+// open at the line's end, or else a CR, which the reader lets pass between quotes.
+fn split_line(text: Str, separator: csv.Separator) -> List<Text>? {
+  // The reader drops one byte-order mark, which mustn't be taken from the first cell.
+  found = csv.rows("\u{feff}{text}", separator) catch csv.ParseError { kind: :unclosed_quote, .. } {
+    return none
   }
 
-  has_open_quote = header.count("\"") % 2 == 1
-  fail Mistake { line: at + 1, message: if has_open_quote { open_quote } else { layout.complaint } }
+  if text.has('\r') { return none }
+  cells = found.first() else return []
+  cells.map(cell => copy unicode.trim(cell))
 }
 
 // Each line is read by itself. Otherwise two ditto marks (") would quote all that's between them.
 fn parse_row(line: Int, text: Str, separator: csv.Separator) -> Row {
-  // The reader drops one byte-order mark, which mustn't be taken from the first cell.
-  found = csv.rows("\u{feff}{text}", separator) catch e {
-    if e.kind is :unclosed_quote { fail Mistake { line, message: open_quote } }
+  cells = split_line(text, separator) catch e {
     fail Mistake { line, message: "{e.kind.message()}" }
   }
 
-  // The reader lets a lone CR pass between quotes.
-  if text.has('\r') { fail Mistake { line, message: open_quote } }
-  cells = found.first() else return Row { line, cells: [] }
-  Row { line, cells: cells.map(cell => copy unicode.trim(cell)) }
+  Row { line, cells: cells else fail Mistake { line, message: line_break_complaint } }
+}
+
+// Finding a separator doesn't show that the header is right. The names may share one quoted cell,
+// have empty cells among them, or come below a row such as `;;` in a file of commas.
+fn Layout.check_header(self, header: Row) {
+  names = header.cells.first_items(@columns.size).map(cell => cell.lower_ascii())
+  if names != @columns { fail header.mistake(@complaint) }
 }
 
 // Cells are trimmed, and rows with nothing in them are left out.
@@ -101,7 +99,7 @@ pub fn parse(text: Str, layout: Layout) -> Sheet {
   }
 
   header = rows.remove(0)
-  if not layout.fits(header.cells) { fail header.mistake(layout.complaint) }
+  layout.check_header(header)
   for row in rows {
     if row.cells.size != header.cells.size {
       fail row.mistake("expected {header.cells.size} cells, but found {row.cells.size}")

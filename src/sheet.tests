@@ -28,19 +28,21 @@ test "a header that only looks right without its quotes or its empty cells is re
 test "a wrong header is reported before a later line, unless it showed the separator" {
   expect parse("a,c\n1,\"2", layout) fails Mistake { line: 1, message }
     and message == layout.complaint
-  expect parse("a,,b\n1,\"2", layout) fails Mistake { line: 2, message } and message == open_quote
+  expect parse("a,,b\n1,\"2", layout) fails Mistake { line: 2, message }
+    and message == line_break_complaint
 }
 
 test "a stray quote in a row, or a CR outside quotes, isn't called a line break" {
   row = each("1,5\" twig", "1,2\r3,4", "1,2\r")
-  expect parse("a,b\n{row}", layout) fails Mistake { line: 2, message } and message != open_quote
+  expect parse("a,b\n{row}", layout) fails Mistake { line: 2, message }
+    and message != line_break_complaint
 }
 
 test "tabs inside quotes aren't taken for cells, and don't hide a line break" {
   name = "dry\t\t\t\therbs"
   expect parse("a,b\nRumex,\"{name}\"", layout).rows[0].cells == ["Rumex", name]
   expect parse("a,b\nRumex,\"dry\t\n\t\n\t\n\therbs\"", layout) fails Mistake { line: 2, message }
-    and message == open_quote
+    and message == line_break_complaint
 }
 
 const awkward: List<Text> = [",", ";", "\t", "|", "\n", "\"", ",\n", ";\n", "\t\n"]
@@ -53,7 +55,8 @@ test "whatever a quoted cell holds but a line break, it's read back as one cell"
   cell = drawn.replace("\n", each("\n", ""))
   text = "a{separator}b\n1{separator}\"{cell.replace("\"", "\"\"")}\""
   if cell.has('\n') {
-    expect parse(text, layout) fails Mistake { line: 2, message } and message == open_quote
+    expect parse(text, layout) fails Mistake { line: 2, message }
+      and message == line_break_complaint
   } else {
     expect parse(text, layout).rows.map(row => row.cells) == [["1", cell]]
   }
