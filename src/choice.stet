@@ -1,6 +1,7 @@
 // Decides which taxa get their own curves.
 import ./counts { Core, name_key }
-import ./percentages { Percent, Percentages, choose_groups }
+import ./group_names { check_groups }
+import ./percentages { Percent, Percentages }
 import ./sheet { Mistake }
 
 pub type Minimum = Percent where 0 <= it <= 100
@@ -41,7 +42,7 @@ pub fn Choice.check_names(self, core: Core) {
     if not known.has(name_key(name)) { fail Mistake { message: "there's no taxon \"{name}\"" } }
   }
 
-  _ = choose_groups(core, @hidden_groups)
+  check_groups(core, @hidden_groups)
 }
 
 spec fn Choice.gives_curve(self, percentages: Percentages, position: Int) -> Bool {

@@ -7,8 +7,9 @@ import ./counts
 import ./curves
 import ./dates { Dating }
 import ./diagram { Height, Look }
+import ./group_names { choose_groups }
 import ./panels { Magnification, PixelsPerPercent, RareLimit, Scale }
-import ./percentages { Percentages, choose_groups }
+import ./percentages { Percentages }
 import ./sheet { Mistake }
 import ./tables
 import ./warnings { Warning }

@@ -1,5 +1,5 @@
 // Turns counts into percentages of each sample's base count, which labs call the pollen sum.
-import ./counts { Core, Taxon, name_key }
+import ./counts { Core, Taxon }
 import ./quantities { Count, Depth, Grains, depth_text }
 import ./sheet { Mistake }
 
@@ -9,37 +9,6 @@ pub type Percent = Decimal(4)
 pub data Spectrum { depth: Depth, base: Grains, counts: List<Count>, percents: List<Percent> }
 
 pub data Percentages { taxa: List<Taxon>, chosen_groups: List<Text>, spectra: List<Spectrum> }
-
-// Finds the groups that the lab named, and returns them as the counts file spells and orders them.
-pub fn choose_groups(core: Core, names: [Text]) -> List<Text> {
-  claim fails == any name in names {
-    every taxon in core.taxa { name_key(taxon.group) != name_key(name) }
-  }
-
-  // A taxon's group is chosen if the lab named it, and not otherwise.
-  claim if succeeds {
-    every taxon in core.taxa {
-      result.has(taxon.group) == any name in names { name_key(taxon.group) == name_key(name) }
-    }
-  }
-
-  claim if succeeds {
-    every group in result {
-      any taxon in core.taxa { taxon.group == group }
-    }
-  }
-
-  groups = core.groups()
-  for name in names {
-    if not groups.any(group => is_same_name(group, name)) {
-      fail Mistake { message: "there's no group \"{name}\", only {groups.join(", ")}" }
-    }
-  }
-
-  groups.filter(group => names.any(name => is_same_name(group, name)))
-}
-
-fn is_same_name(a: Str, b: Str) -> Bool { name_key(a) == name_key(b) }
 
 // The base count as the spec words it, in hundredths of a grain.
 spec fn chosen_total(taxa: [Taxon], chosen_groups: [Text], counts: [Count]) -> Int {
