@@ -55,10 +55,9 @@ fn means_in_base(percentages: Percentages, spectra: [Spectrum]) -> List<i128> {
     result[i] == if percentages.chosen_groups.has(taxon.group) { mean_of(spectra, i) } else { 0 }
   }
 
-  List.filled_by(percentages.taxa.size, i => {
-    is_in_base = percentages.chosen_groups.has(percentages.taxa[i].group)
-    if is_in_base { mean_share(spectra, i) } else { 0 }
-  })
+  var means = List.filled(percentages.taxa.size, i128(0))
+  for taxon in percentages.taxa_in_base() { means[taxon] = mean_share(spectra, taxon) }
+  means
 }
 
 // Returns positions in the taxa: the leader in these samples, and then any leader of the rest.
