@@ -2,8 +2,9 @@
 import ./counts
 import ./dates
 import ./measure {
-  attribute, bottom_marks, colors, expect_clear_numbers, headings, is_drawn_as, labels, marks_text,
-  number_in, plots, shapes, side_marks, side_span, summary_bands, texts, widths,
+  bottom_marks, colors, expect_clear_numbers, headings, is_drawn_as, labels, line_levels,
+  marks_text, number_in, plots, shapes, side_marks, side_span, summary_bands, texts, view_box,
+  widths,
 }
 import ./panels
 import ./quantities { Centimeters, Count, Depth }
@@ -79,17 +80,16 @@ test "names are slanted and escaped" {
 test "a long slanted name isn't cut off" {
   // It's outside the base count, or it would name the zone and widen the diagram that way.
   image = draw_core(read_core("taxon,group,1,2\nPinus,Trees,1,1\n{"n".repeat(200)},Aquatics,1,1"))
-  [left, top, width, _] = attribute(image, "viewBox").words().map(word => number_in(word))
-    else panic("a viewBox has four numbers")
+  page = view_box(image)
 
   // An n is 0.556 em wide in Helvetica.
   (length, angle) = (200.0 * 0.556 * 12.0, F64(50).to_radians())
-  expect top < -length * angle.sin()
-  expect left + width > plots(image)[1].left + length * angle.cos()
+  expect page.top < -length * angle.sin()
+  expect page.right > plots(image)[1].left + length * angle.cos()
 }
 
 test "each name stands over its own silhouette, though the groups reorder them" {
-  expect plots(draw_pond()).map(plot => "{plot.name} {plot.silhouette} {plot.outline}") == [
+  expect plots(draw_pond()).map(plot => plot.describe()) == [
     "Pinus [180, 156, 40, 18] []",
     "Tilia [0, 4, 0, 2] [0, 40, 0, 20]",
     "Poaceae &lt;40 µm [20, 40, 160, 180] []",
@@ -150,8 +150,8 @@ test "a zone line crosses every silhouette, and each zone's name is in its middl
 
 test "zone lines lie halfway between samples" {
   expect shapes(draw_pond(1), "zone-line").is_empty()
-  expect shapes(draw_pond(2), "zone-line").map(line => line[0].y) == [200.0]
-  expect shapes(draw_pond(4), "zone-line").map(line => line[0].y) == [50.0, 200.0, 400.0]
+  expect line_levels(draw_pond(2), "zone-line") == [200.0]
+  expect line_levels(draw_pond(4), "zone-line") == [50.0, 200.0, 400.0]
   expect labels(draw_pond(2), "zone")
     == ["1 · Poaceae &lt;40 µm–Pinus", "2 · Pinus–Poaceae &lt;40 µm"]
 }
@@ -210,7 +210,7 @@ test "reversed dates are marked, and there's no age axis" {
 test "a date that's too close to another for a label still has its marker" {
   image = draw_dated_pond("a,10,1000 b,10.5,900")
   expect labels(image, "flagged") == ["a: 1000"]
-  expect shapes(image, "flagged-marker").map(marker => marker[0].y) == [105.0, 100.0]
+  expect line_levels(image, "flagged-marker") == [105.0, 100.0]
 }
 
 type NearPond = Centimeters where -20 <= it <= 70
@@ -277,13 +277,13 @@ fn percentages_of(take levels: List<Level>) -> Percentages? {
   levels.dedup_by(level => level.depth)
   if levels.size < 2 { return none }  // Such a core is refused when it's read.
 
-  core = counts.parse("""
+  text = """
     taxon,group,{levels.map(level => "{level.depth}").join(",")}
     Pinus,Trees,{levels.map(level => "{level.pine}").join(",")}
     Typha,Aquatics,{levels.map(level => "{level.cattail}").join(",")}
     Tilia,Trees{",1".repeat(levels.size)}
-    """)
-  Percentages(core, ["Trees"])
+    """
+  read_core(text, ["Trees"])
 }
 
 test "any core can be drawn, with any dates and any look" (
@@ -309,15 +309,14 @@ test "any core can be drawn, with any dates and any look" (
   image = draw_core(percentages, any_look, piece_count: none, dating: dating)
   expect_clear_numbers(image)
 
-  [left, top, width, height] = attribute(image, "viewBox")
-      .words()
-      .filter_map(word => word.to_float())
-    else panic("a viewBox has four numbers")
+  page = view_box(image)
   for class in [
     "silhouette", "outline", "branch", "zone-line", "axis", "summary-band", "key-swatch",
   ] {
     for shape in shapes(image, class) {
-      expect shape.all(point => left < point.x < left + width and top < point.y < top + height)
+      expect shape.all(
+        point => page.left < point.x < page.right and page.top < point.y < page.bottom
+      )
     }
   }
 }
@@ -393,14 +392,14 @@ test "a short depth axis has two numbers, and a very fine one has only real dept
     ("866277624.984,866277624.988", 500),
     ("999999999.998,999999999.999", 1_000_000),
   )
-  core = counts.parse("taxon,group,{depths}\nPinus,Trees,1,1")
-  expect_readable_depths(Percentages(core, ["Trees"]), height)
+  text = "taxon,group,{depths}\nPinus,Trees,1,1"
+  expect_readable_depths(read_core(text, ["Trees"]), height)
 }
 
 test "the numbers under a bloom of algae don't run together" {
-  core = counts.parse("taxon,group,1,2\nPinus,Trees,300,300\nPediastrum,Algae,4500,10")
+  text = "taxon,group,1,2\nPinus,Trees,300,300\nPediastrum,Algae,4500,10"
   scale = Scale { ..look.scale, pixels_per_percent: each(0.1, 1) }
-  expect_clear_numbers(draw_core(Percentages(core, ["Trees"]), Look { ..look, scale }))
+  expect_clear_numbers(draw_core(read_core(text, ["Trees"]), Look { ..look, scale }))
 }
 
 test "the numbers under the tree of nearly equal samples don't run together" {
@@ -422,8 +421,8 @@ test "at any scale, every percent axis has a number, and no number runs into ano
   scale: Scale,
 ) {
   rows = List.filled_by(others.size, i => "Alga {i},Algae,{others[i]},0").join("\n")
-  core = counts.parse("taxon,group,1,2\nPinus,In,{pine},{Int(pine) + 1}\nTilia,In,1,1\n{rows}")
-  image = draw_core(Percentages(core, ["In"]), Look { ..look, scale: tight_or_any(scale) })
+  text = "taxon,group,1,2\nPinus,In,{pine},{Int(pine) + 1}\nTilia,In,1,1\n{rows}"
+  image = draw_core(read_core(text, ["In"]), Look { ..look, scale: tight_or_any(scale) })
   expect_clear_numbers(image)
   expect plots(image).all(plot => not bottom_marks(image, plot.left, plot.right).is_empty())
 }
@@ -454,13 +453,11 @@ test "an age axis that misses the round numbers is numbered at its ends" {
 }
 
 test "a pool is drawn like a taxon, at the end of its group's bar" {
-  expect plots(draw_pond(hidden: ["Tilia", "Typha"]))
-      .map(plot => "{plot.name} {plot.silhouette} {plot.outline}")
-    == [
-      "Pinus [180, 156, 40, 18] []",
-      "Other Trees (1 taxon) [0, 4, 0, 2] [0, 40, 0, 20]",
-      "Poaceae &lt;40 µm [20, 40, 160, 180] []",
-    ]
+  expect plots(draw_pond(hidden: ["Tilia", "Typha"])).map(plot => plot.describe()) == [
+    "Pinus [180, 156, 40, 18] []",
+    "Other Trees (1 taxon) [0, 4, 0, 2] [0, 40, 0, 20]",
+    "Poaceae &lt;40 µm [20, 40, 160, 180] []",
+  ]
 
   image = draw_pond(hidden: ["Pinus"])
   pool = plots(image)[1]
@@ -504,9 +501,9 @@ test "the summary stacks whole groups before the first silhouette, and zone line
 test "the key names each band in its group's color, and is clear of other text" {
   names = List.filled_by(each(1, 3, 11), i => "{"n".repeat(40)}{i}")
   rows = names.map(name => "{name},{name},1,2").join("\n")
-  core = counts.parse("taxon,group,1,2\nTypha,Aquatics,1,1\n{rows}")
+  text = "taxon,group,1,2\nTypha,Aquatics,1,1\n{rows}"
   scale = Scale { ..look.scale, pixels_per_percent: each(0.1, 2) }
-  image = draw_core(Percentages(core, names), Look { ..summary_look, scale })
+  image = draw_core(read_core(text, names), Look { ..summary_look, scale })
 
   group_colors = colors(image, "group-bar")
   expect colors(image, "summary-band") == group_colors[..names.size]

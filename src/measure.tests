@@ -13,6 +13,15 @@ pub fn attribute(element: Str, name: Str) -> Text {
   rest.cut('\'').0
 }
 
+// The edges of the page.
+pub data ViewBox { left: F64, top: F64, right: F64, bottom: F64 }
+
+pub fn view_box(image: Str) -> ViewBox {
+  [left, top, width, height] = attribute(image, "viewBox").words().map(word => number_in(word))
+    else panic("a viewBox has four numbers")
+  ViewBox { left, top, right: left + width, bottom: top + height }
+}
+
 pub fn shapes(image: Str, class: Str) -> List<List<Point>> {
   elements(image, class).map(element => attribute(element, "points").words().map(pair => {
     [x, y] =
@@ -156,17 +165,15 @@ pub fn bottom_marks(image: Str, left: F64, right: F64) -> List<Mark> {
 // Expects that the numbers along the bottom are on the page, with space between them. In Helvetica
 // a digit is 0.556 em wide, and a point is half that.
 pub fn expect_clear_numbers(image: Str) {
-  [left, _, width, _] = attribute(image, "viewBox").words().map(word => number_in(word))
-    else panic("a viewBox has four numbers")
-
-  var reached = left
+  page = view_box(image)
+  var reached = page.left
   for number in texts(image, "small middle").sorted_by(number => number.x) {
     half = (F64(number.words.size) - 0.5 * F64(number.words.count("."))) * 0.556 * 9.0 / 2.0
     expect number.x - half >= reached + 2.0
     reached = number.x + half
   }
 
-  expect reached <= left + width
+  expect reached <= page.right
 }
 
 // Each end of a distance is rounded to a hundredth of a pixel, and a float has about 16 digits.

@@ -1,18 +1,7 @@
 import ./counts
+import ./fixtures { bog }
 
 const scale = Scale { pixels_per_percent: 2, rare_below: 5, magnification: 10 }
-
-fn bog() -> Percentages {
-  core = counts.parse("""
-    taxon,group,1,2
-    Sphagnum,Mosses,300,0
-    Pinus,Trees,91,99
-    Poaceae,Herbs,5,0
-    Tilia,Trees,4,1
-    Fagus,Trees,0,0
-    """)
-  Percentages(core, ["Trees", "Herbs"])
-}
 
 test "a panel grows to fit its taxon, even past 100%" {
   expect Panel(bog(), [0], scale) == Panel { silhouette: [600, 0], outline: [], width: 600 }
