@@ -71,10 +71,5 @@ pub fn arrange(percentages: Percentages, has_curve: [Bool]) -> List<Group> {
   groups.sorted_by(group => not group.is_in_base)
 }
 
-// Lists all that's drawn, from left to right. A summary's band has every taxon of its group.
-pub fn all_drawn(groups: [Group], has_summary: Bool) -> List<Curve> {
-  bands = groups
-    .filter(group => has_summary and group.is_in_base)
-    .map(group => Curve { heading: "Total {group.name}", taxa: group.taxa })
-  bands + groups.flat_map(group => group.curves())
-}
+// The groups that a summary stacks as bands, from left to right. A band has all its group's taxa.
+pub fn bands_of(groups: [Group]) -> List<Group> { groups.filter(group => group.is_in_base) }

@@ -174,7 +174,7 @@ fn make_product(options: Options, percentages: Percentages, dating: Dating?) -> 
       diagram.draw(percentages, groups, options.zoning(percentages), dating, options.look())
     :percentages => tables.percentage_table(percentages, ages)
     :zones => tables.zone_table(percentages, options.zoning(percentages).zones, ages)
-    :curves => tables.curve_table(percentages, curves.all_drawn(groups, options.summary), ages)
+    :curves => tables.curve_table(percentages, groups, options.summary, ages)
   }
 }
 

@@ -1,5 +1,5 @@
 // Draws the groups of the base count as bands that are stacked across one panel.
-import ./curves { Group }
+import ./curves { Group, bands_of }
 import ./figure { Figure, font_size }
 import ./panels { Scale }
 import ./percentages { Percentages }
@@ -35,7 +35,7 @@ pub fn draw(edit figure: Figure, percentages: Percentages, groups: [Group], scal
   figure.add_heading(left + 5.0, "Summary")
 
   // These groups come first, so each has the same index and color as among the silhouettes.
-  bands = groups.filter(group => group.is_in_base)
+  bands = bands_of(groups)
   rows = percentages.spectra.map(spectrum => {
     y = figure.y(F64(spectrum.depth))
     panels.band_edges(spectrum, bands, scale).map(edge => Point { x: left + F64(edge), y })

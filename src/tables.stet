@@ -1,6 +1,6 @@
 // The numbers behind the diagram, as CSV.
 import csv
-import ./curves { Curve }
+import ./curves { Group, bands_of }
 import ./dates { AgeModel }
 import ./numbering { piece_code }
 import ./percentages { Percent, Percentages, Spectrum }
@@ -45,9 +45,19 @@ pub fn percentage_table(percentages: Percentages, ages: AgeModel?) -> Text {
   depth_table(percentages, ages, headings, spectrum => spectrum.percents)
 }
 
-pub fn curve_table(percentages: Percentages, curves: [Curve], ages: AgeModel?) -> Text {
-  depth_table(percentages, ages, curves.map(curve => curve.heading), spectrum => {
-    curves.map(curve => spectrum.joint_percent(curve.taxa))
+// A column for each band of any summary, and then for each silhouette, in the diagram's order.
+pub fn curve_table(
+  percentages: Percentages,
+  groups: [Group],
+  has_summary: Bool,
+  ages: AgeModel?,
+) -> Text {
+  bands: List<Group> = if has_summary { bands_of(groups) } else { [] }
+  curves = groups.flat_map(group => group.curves())
+  headings = bands.map(band => "Total {band.name}") + curves.map(curve => curve.heading)
+  columns = bands.map(band => band.taxa) + curves.map(curve => curve.taxa)
+  depth_table(percentages, ages, headings, spectrum => {
+    columns.map(taxa => spectrum.joint_percent(taxa))
   })
 }
 
