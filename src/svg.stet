@@ -1,4 +1,5 @@
-// The few shapes that the diagram is made of. Each has a class, which style.html gives its look.
+// The few shapes that the diagram is made of. Each has a class, by which style.html gives most of
+// them their look. The rest get it from a group around them, which `filled` or `dotted` writes.
 import markup
 import unicode
 

@@ -25,8 +25,9 @@ fn zone_labels(zones: [Zone], edges: [F64]) -> List<Label> {
   uncrowded(candidates.map(((_, label)) => label))
 }
 
-// Bands carry the zones across their names and the tree, where lines would strike through them.
-fn draw_bands(edit figure: Figure, left: F64, zones: [Zone], edges: [F64]) {
+// Shading carries the zones across their names and the tree, where lines would strike through them.
+// Its class names are a part of the output, and have nothing to do with the summary's bands.
+fn draw_shading(edit figure: Figure, left: F64, zones: [Zone], edges: [F64]) {
   for index, zone in zones {
     class = if index % 2 == 0 { "band" } else { "pale-band" }
     top_left = Point { x: left, y: edges[zone.start()] }
@@ -101,7 +102,7 @@ pub fn draw(edit figure: Figure, percentages: Percentages, zoning: Zoning, lines
   labels = zone_labels(zones, edges)
   labels_left = figure.add_column(width_of(labels) + 2.0 * padding)
   tree_left = figure.add_column(tree_width + padding)
-  draw_bands(edit figure, labels_left, zones, edges)
+  draw_shading(edit figure, labels_left, zones, edges)
   figure.add_heading(labels_left + 2.0 * padding, "Zone")
   for label in labels { figure.add_label(labels_left + padding, label) }
   draw_tree(edit figure, tree_left, tree, levels)

@@ -39,7 +39,7 @@ def test_example():
     assert len(find(image, "silhouette")) == 23
     assert len(find(image, "zone-line")) == 3
 
-    # With no choice of curves, the diagram is the same as before there was one, byte for byte.
+    # This pins the example's default diagram byte for byte. Look at the picture before changing it.
     full = run(*command, "--reject", "HM-8")
     assert hashlib.sha256(full.encode()).hexdigest().startswith("f43a1fbe005f5da4")
 
