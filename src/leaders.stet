@@ -55,8 +55,16 @@ fn means_in_base(percentages: Percentages, spectra: [Spectrum]) -> List<i128> {
     result[i] == if percentages.chosen_groups.has(taxon.group) { mean_of(spectra, i) } else { 0 }
   }
 
+  taxa = percentages.taxa_in_base()
   var means = List.filled(percentages.taxa.size, i128(0))
-  for taxon in percentages.taxa_in_base() { means[taxon] = mean_share(spectra, taxon) }
+  for done, taxon in taxa {
+    invariant every i, mean in means {
+      mean == if taxa[..done].has(i) { mean_of(spectra, i) } else { 0 }
+    }
+
+    means[taxon] = mean_share(spectra, taxon)
+  }
+
   means
 }
 

@@ -206,6 +206,7 @@ fn run(options: Options) -> u8 {
 
   warn(counts_warnings)
   exit_code = flag_reversals(dating)
+  prove if dating?.outcome is some(:reversed(_)) { exit_code != 0 }
   output = make_product(options, percentages, dating)
   io.save_or_print(options.out?.path(), add => add(output))
   exit_code

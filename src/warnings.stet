@@ -29,9 +29,8 @@ pub fn Warning.describe(self) -> Text {
 
 // Lists the warnings in the order that they're given. `depths` is in the header's order.
 pub fn find(percentages: Percentages, depths: [Depth]) -> List<Warning> {
-  spec of_groups = if every taxon in percentages.taxa {
-    percentages.chosen_groups.has(taxon.group)
-  } {
+  spec all_chosen = every taxon in percentages.taxa { percentages.chosen_groups.has(taxon.group) }
+  spec of_groups = if all_chosen {
     []
   } else {
     [Warning.outside_groups(outside_groups(percentages))]
