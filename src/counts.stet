@@ -136,7 +136,6 @@ proof fn columns_undo_the_sort(core: Core, unsorted: [Sample]) {
 
   claim core.depths_in_file_order() == unsorted.map(sample => sample.depth)
 
-  permutation_map(core.samples, unsorted, sample => (sample.column, sample.depth))
   permutation_sorted(
     core.samples.map(sample => (sample.column, sample.depth)).sorted(),
     unsorted.map(sample => (sample.column, sample.depth)),
